@@ -1,0 +1,43 @@
+// What the history shows about the decisions of one automatic region.
+
+import ./cutoffs { Score, Verdict }
+import ./history { Chance, Item, Review }
+
+// What one item says of an automatic decision. An item that's `unseen` or `pending` says nothing.
+pub type Finding = right | wrong | pending | unseen
+
+pub data Observation { score: Score, chance: Chance, finding: Finding }
+
+// Returns what each item that was sent to a reviewer says of giving it this side's verdict.
+pub fn observe(items: Deque<Item>, side: Verdict, patience: Size) -> List<Observation> {
+  first_in_time = max(items.size - patience, 0)
+
+  // Reviewers may be slowest on the items that are wrong, so the verdicts that come back first are
+  // no fair sample. One that agrees is held until every earlier ticket is answered or overdue.
+  var first_held = first_in_time
+  while first_held < items.size and items[first_held].review is not :waiting { first_held += 1 }
+
+  var observations = List<Observation>()
+  for at, item in items {
+    finding =
+      finding_of(item.review, side, is_overdue: at < first_in_time, is_held: at >= first_held)
+    if finding is not :unseen {
+      observations.push(Observation { score: item.score, chance: item.chance, finding })
+    }
+  }
+
+  observations
+}
+
+fn finding_of(review: Review, side: Verdict, is_overdue: Bool, is_held: Bool) -> Finding {
+  // Only a reviewer can show that a decision was right, and bad news is never held back.
+  claim if result is :right { review == :answered(side) }
+  claim if review is :answered(verdict) and verdict != side { result is :wrong }
+
+  match review {
+    :not_asked => :unseen
+    :waiting => if is_overdue { :wrong } else { :pending }
+    :answered(verdict) if verdict != side => :wrong
+    :answered(_) => if is_held { :pending } else { :right }
+  }
+}
