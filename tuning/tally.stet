@@ -1,0 +1,54 @@
+// Estimates a region's error rate from a sample whose items had unequal chances of being seen.
+
+import ./evidence { Observation }
+import ./history { Chance }
+import ./policy { Confidence, Share, whole }
+
+// An item that had one chance in twenty of being seen stands for twenty items, and that's its
+// weight.
+pub data Tally { right_weight: F64 = 0.0, wrong_weight: F64 = 0.0, heaviest: F64 = 0.0 }
+
+pub fn Tally.add(edit self, observation: Observation) {
+  // An item that wasn't found right is never credited as right.
+  claim if observation.finding is not :right { identical(@right_weight, old @right_weight) }
+
+  weight = weight_of(observation.chance)
+  match observation.finding {
+    :right => @right_weight += weight
+    :wrong => @wrong_weight += weight
+    :pending | :unseen => return
+  }
+
+  @heaviest = max(@heaviest, weight)
+}
+
+// Returns the best guess at the error rate, or none if there's no evidence.
+pub fn Tally.error_rate(self) -> Share? {
+  total = @right_weight + @wrong_weight
+  if total == 0.0 { none } else { share_above(@wrong_weight / total) }
+}
+
+// Returns a rate that the true one is unlikely to exceed. With no evidence, it's 1.
+pub fn Tally.error_bound(self, audit_share: Chance, confidence: Confidence) -> Share {
+  // The sample is counted as if every item had been as unlikely to be seen as the least likely one.
+  // Otherwise many reviews near a cutoff could hide how few audits there are beyond it. It's never
+  // counted more generously than audits would be, since a region that opened on full reviews would
+  // then close as soon as it had only audits to go on.
+  unit = max(@heaviest, weight_of(audit_share))
+  errors = @wrong_weight / unit
+  size = (@right_weight + @wrong_weight) / unit
+
+  // This is Wilson's score bound, with a continuity correction of half an error. It has a Poisson
+  // count's larger variance, since the binomial's makes it a little too hopeful at high rates.
+  corrected = errors + 0.5
+  z = confidence.quantile
+  spread = z * (corrected + z * z / 4.0).sqrt()
+  share_above((corrected + z * z / 2.0 + spread) / (size + z * z))
+}
+
+fn weight_of(chance: Chance) -> F64 { F64(whole) / F64(chance.units) }
+
+// Rounds a rate up to a Share. A bound from a small sample can pass 1, which no true rate does.
+fn share_above(rate: F64) -> Share {
+  Share.units((min(rate, 1.0) * F64(whole)).ceil().to_int(0, whole) else panic("a rate is 0 to 1"))
+}
