@@ -1,19 +1,77 @@
 // Moves the score cutoffs for automatic acceptance, human review and automatic rejection as
 // verdicts come back, within error targets and the reviewers' capacity.
+//
+// Pass each item's score to `submit`, pass each reviewer's verdict to `record`, and call `retune`
+// from time to time.
 
 pub module
 
+import random
 import ./tuning/cutoffs
-import ./tuning/policy
-
-pub type Count = policy.Count
+import ./tuning/history { Chance, History }
+import ./tuning/plan
+import ./tuning/policy as policies
 
 pub type Score = cutoffs.Score
 pub type Verdict = cutoffs.Verdict
 pub type Region = cutoffs.Region
 pub type Cutoffs = cutoffs.Cutoffs
-pub type Share = policy.Share
-pub type Priority = policy.Priority
-pub type Confidence = policy.Confidence
-pub type Policy = policy.Policy
-pub type PolicyError = policy.PolicyError
+pub type Share = policies.Share
+pub type Count = policies.Count
+pub type Priority = policies.Priority
+pub type Confidence = policies.Confidence
+pub type Policy = policies.Policy
+pub type PolicyError = policies.PolicyError
+pub type Ticket = history.Ticket
+pub type TicketError = history.TicketError
+pub type Errors = plan.Errors
+pub type Report = plan.Report
+
+// What to do with an item. An audited item is decided automatically, and goes to a reviewer as
+// well.
+pub type Decision = automatic(Verdict) | audit(Verdict, Ticket) | review(Ticket)
+
+pub data NanScore {}
+
+NanScore is Shown {
+  fn text(self) -> Text { "the score is NaN" }
+}
+
+pub type Tuner {
+  pub readonly policy: Policy,
+  pub readonly cutoffs: Cutoffs,
+  history: History,
+  rng: random.Rng,
+}
+
+// Both automatic regions start closed. The seed determines which items are audited.
+pub fn Tuner.new(policy: Policy, seed: i128) -> Tuner fails PolicyError {
+  if policy.problem() is some(problem) { fail problem }
+  Tuner { policy, cutoffs: Cutoffs.closed(), history: History.new(), rng: random.new(seed) }
+}
+
+// Decides what to do with an item that has this score.
+pub fn Tuner.submit(edit self, score: F64) -> Decision fails NanScore {
+  if score.is_nan() { fail NanScore {} }
+  region = @cutoffs.region(score)
+  chance: Chance = if region is :review { 1 } else { @policy.audit_share }
+  is_sent = @rng.below(policies.whole) < chance.units
+  ticket = @history.add(score, chance, is_sent)
+  @history.keep_latest(@policy.window)
+  match region {
+    :automatic(verdict) => if is_sent { :audit(verdict, ticket) } else { :automatic(verdict) }
+    :review => :review(ticket)
+  }
+}
+
+// Records what a reviewer said the item deserves, in place of any earlier verdict on that ticket.
+pub fn Tuner.record(edit self, ticket: Ticket, verdict: Verdict) fails TicketError {
+  @history.answer(ticket, verdict)
+}
+
+// Resets both cutoffs from the verdicts in the window.
+pub fn Tuner.retune(edit self) -> Report {
+  report = plan.plan(@history.items, @cutoffs, @policy)
+  @cutoffs = report.cutoffs
+  report
+}

@@ -1,0 +1,111 @@
+const usual = Policy {
+  accept_error_target: 0.05,
+  reject_error_target: 0.05,
+  capacity: 1,
+  priority: :error_targets,
+  audit_share: 0.2,
+  window: 4000,
+  patience: 100,
+}
+
+fn ticket_of(decision: Decision) -> Ticket? {
+  match decision {
+    :audit(_, ticket) | :review(ticket) => ticket
+    :automatic(_) => none
+  }
+}
+
+// Submits some items, and has a reviewer give this verdict on each one that's sent, if there is a
+// verdict. Returns how many were sent.
+fn Tuner.feed(edit self, count: Int, score: F64, verdict: Verdict?) -> ignorable Int {
+  var sent = 0
+  for _ in 0..count {
+    ticket = ticket_of(@submit(score)) else continue
+    sent += 1
+    if verdict is some(given) { @record(ticket, given) }
+  }
+
+  sent
+}
+
+fn Tuner.edges(self) -> (Score?, Score?) { (@cutoffs.reject_up_to, @cutoffs.accept_from) }
+
+// Returns a tuner that has seen 1,000 good items at 0.9 and 1,000 bad ones at 0.1.
+fn trained() -> Tuner {
+  var tuner = Tuner.new(usual, 1)
+  tuner.feed(1000, 0.9, :accept)
+  tuner.feed(1000, 0.1, :reject)
+  _ = tuner.retune()
+  tuner
+}
+
+test "a new tuner sends everything to review" {
+  var tuner = Tuner.new(usual, 1)
+  expect tuner.retune().cutoffs == Cutoffs.closed()
+  expect tuner.submit(each(-F64.infinity(), 0.5, F64.infinity())) is :review(_)
+}
+
+test "a bad policy, score or ticket is refused" {
+  expect Tuner.new(Policy { ..usual, audit_share: 0 }, 1) fails :no_audits
+  var tuner = Tuner.new(usual, 1)
+  expect tuner.submit(F64.nan()) fails NanScore {}
+  expect tuner.record(Ticket(0), :accept) fails :unknown
+  ticket = ticket_of(tuner.submit(0.5)) else panic("a new tuner reviews everything")
+  tuner.feed(3999, 0.5, none)
+  expect tuner.record(ticket, :accept) succeeds
+  tuner.feed(1, 0.5, none)
+  expect tuner.record(ticket, :accept) fails :expired
+}
+
+test "verdicts open both regions, and a share of their decisions is audited" {
+  var tuner = trained()
+  expect tuner.edges() == (0.1, 0.9)
+  expect tuner.submit(0.95) is :automatic(:accept) | :audit(:accept, _)
+  expect tuner.submit(0.05) is :automatic(:reject) | :audit(:reject, _)
+  expect tuner.submit(0.5) is :review(_)
+  expect 1880 <= tuner.feed(10_000, each(0.1, 0.9), none) <= 2120
+}
+
+test "audits are weighted, so a few bad ones close a region" {
+  var tuner = trained()
+
+  // Counted plainly, these would be about 2% of the verdicts. They stand for 9% of the items.
+  audits = tuner.feed(100, 0.9, :reject)
+  expect 12 <= audits <= 28
+  _ = tuner.retune()
+  expect tuner.edges() == (0.1, none)
+}
+
+test "decisions that weren't audited don't improve a region's record" {
+  var tuner = trained()
+  before = tuner.retune()
+  for _ in 0..50 {
+    // Any item that is audited is put back, so that only unaudited ones are added.
+    var tried = copy tuner
+    if tried.submit(0.9) is :automatic(_) { tuner = tried } else { _ = tuner.rng.next() }
+  }
+
+  expect tuner.history.items.size > 2030 and tuner.retune() == before
+}
+
+test "a region closes if its audits go unanswered" {
+  var tuner = trained()
+  tuner.feed(100, 0.9, none)
+  expect tuner.retune().cutoffs.accept_from == 0.9
+  tuner.feed(100, 0.9, none)
+  expect tuner.retune().cutoffs.accept_from is none
+}
+
+test "a region closes once its verdicts have left the window" {
+  var tuner = trained()
+  tuner.feed(4000, 0.1, :reject)
+  _ = tuner.retune()
+  expect tuner.edges() == (0.1, none)
+}
+
+test "equal scores aren't split, even if some of them could be accepted" {
+  var tuner = Tuner.new(usual, 1)
+  tuner.feed(1000, 0.0, :accept)
+  tuner.feed(1000, -0.0, :reject)
+  expect tuner.retune().cutoffs == Cutoffs.closed()
+}
