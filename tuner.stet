@@ -25,6 +25,7 @@ pub type PolicyError = policies.PolicyError
 pub type Ticket = history.Ticket
 pub type TicketError = history.TicketError
 pub type Errors = plan.Errors
+pub type Conflict = plan.Conflict
 pub type Report = plan.Report
 
 // What to do with an item. An audited item is decided automatically, and goes to a reviewer as

@@ -109,3 +109,38 @@ test "equal scores aren't split, even if some of them could be accepted" {
   tuner.feed(1000, -0.0, :reject)
   expect tuner.retune().cutoffs == Cutoffs.closed()
 }
+
+// Returns a tuner that has seen 2,000 items, of which 800 are doubtful: 400 at 0.6, where a quarter
+// are bad, and 400 at 0.4, where half are. Reviewing those and auditing the rest takes 52%.
+fn with_doubtful_items(policy: Policy) -> Tuner {
+  var tuner = Tuner.new(Policy { ..policy, capacity: 1 }, 1)
+  tuner.feed(600, 0.9, :accept)
+  tuner.feed(300, 0.6, :accept)
+  tuner.feed(100, 0.6, :reject)
+  tuner.feed(200, 0.4, :accept)
+  tuner.feed(200, 0.4, :reject)
+  tuner.feed(600, 0.1, :reject)
+  tuner.policy = policy
+  tuner
+}
+
+test "there's no conflict if the review just fits" {
+  var tuner = with_doubtful_items(Policy { ..usual, capacity: 0.52 })
+  report = tuner.retune()
+  expect tuner.edges() == (0.1, 0.9) and report.load == 0.52 and report.conflict is none
+}
+
+test "with the error targets first, a conflict is reported and the review goes ahead" {
+  var tuner = with_doubtful_items(Policy { ..usual, capacity: 0.519999 })
+  report = tuner.retune()
+  expect report.conflict == Conflict { needed: 0.52, available: 0.519999 }
+  expect tuner.edges() == (0.1, 0.9) and report.load == 0.52
+  expect tuner.feed(100, 0.5, none) == 100
+}
+
+test "the load follows the latest scores, and not the whole window" {
+  var tuner = with_doubtful_items(Policy { ..usual, capacity: 0.6, load_window: 100 })
+  expect tuner.retune().load == 0.2
+  tuner.feed(75, 0.5, none)
+  expect tuner.retune().conflict == Conflict { needed: 0.8, available: 0.6 }
+}

@@ -3,8 +3,15 @@
 import ./cutoffs { Score, are_apart }
 import ./policy { Share }
 
-// A cutoff that a region could take, and how it would do.
-pub data Option { cutoff: Score?, error_rate: Share?, error_bound: Share, right_weight: F64 }
+// A cutoff that a region could take, and how it would do. `covered` is how many of the latest items
+// it would decide.
+pub data Option {
+  cutoff: Score?,
+  error_rate: Share?,
+  error_bound: Share,
+  right_weight: F64,
+  covered: Size,
+}
 
 // Each list is from narrowest to widest, and starts with the closed region, whose bound is 0.
 pub data Options { accept: List<Option>, reject: List<Option> }
@@ -16,7 +23,9 @@ pub data Limits { accept: Size, reject: Size }
 
 // Returns the pair within the limits that gets the most decisions right. That's the widest option
 // on each side, unless those overlap. Then the scores between go to the side that they deserve.
-pub fn best_pair(options: Options, limits: Limits) -> Pair {
+//
+// Covering the `needed` items, or as many as possible, comes before that.
+pub fn best_pair(options: Options, limits: Limits, needed: Size) -> Pair {
   var best = Pair { accept: options.accept[0], reject: options.reject[0] }
   var widest = options.reject.size - 1
   for accept in options.accept {
@@ -29,10 +38,14 @@ pub fn best_pair(options: Options, limits: Limits) -> Pair {
     }
 
     pair = Pair { accept, reject: options.reject[widest] }
-    if pair.right_weight() >= best.right_weight() { best = pair }
+    if pair.rank(needed) >= best.rank(needed) { best = pair }
   }
 
   best
 }
 
-fn Pair.right_weight(self) -> F64 { @accept.right_weight + @reject.right_weight }
+fn Pair.covered(self) -> Int { @accept.covered + @reject.covered }
+
+fn Pair.rank(self, needed: Size) -> (Int, F64) {
+  (min(@covered(), needed), @accept.right_weight + @reject.right_weight)
+}

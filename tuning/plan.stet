@@ -1,22 +1,35 @@
 // Works out the cutoffs that the history and the policy call for.
 
 import ./candidates { candidates_for }
-import ./choice { Limits, Option, Options, best_pair }
-import ./cutoffs { Cutoffs, Score, Verdict }
+import ./choice { Limits, Option, Options, Pair, best_pair }
+import ./cutoffs { Cutoffs, Score, Verdict, covers }
 import ./evidence { observe }
 import ./history { Item }
+import ./load { Traffic, automatic_needed }
 import ./policy { Policy, Share }
 
 // How often a region's decisions are wrong. The rate is the best guess, or none if there's nothing
 // to go on, and the bound is what's held to the target.
 pub data Errors { rate: Share?, bound: Share }
 
-pub data Report { cutoffs: Cutoffs, accept_errors: Errors, reject_errors: Errors }
+// Meeting the error targets needs a larger share of the items reviewed than is available.
+pub data Conflict { needed: Share, available: Share }
+
+pub data Report {
+  cutoffs: Cutoffs,
+  accept_errors: Errors,
+  reject_errors: Errors,
+
+  // The share of the items that reviewers can expect to be sent, including audits.
+  load: Share,
+  conflict: Conflict?,
+}
 
 pub fn plan(items: Deque<Item>, current: Cutoffs, policy: Policy) -> Report {
+  latest = latest_scores(items, policy.load_window).sorted()
   options = Options {
-    accept: options_for(:accept, current.accept_from, items, policy),
-    reject: options_for(:reject, current.reject_up_to, items, policy),
+    accept: options_for(:accept, current.accept_from, items, latest, policy),
+    reject: options_for(:reject, current.reject_up_to, items, latest, policy),
   }
 
   targets = Limits {
@@ -24,15 +37,36 @@ pub fn plan(items: Deque<Item>, current: Cutoffs, policy: Policy) -> Report {
     reject: policy.reject_error_target.units,
   }
 
-  pair = best_pair(options, targets)
+  needed = automatic_needed(latest.size, policy.audit_share, policy.capacity)
+  pair = best_pair(options, targets, needed)
+  cutoffs = cutoffs_of(pair)
+  load = Traffic.of(latest, cutoffs).load(policy.audit_share, 1)
   Report {
-    cutoffs: Cutoffs.of(pair.reject.cutoff, pair.accept.cutoff) else panic("a pair never overlaps"),
+    cutoffs,
     accept_errors: errors_of(pair.accept),
     reject_errors: errors_of(pair.reject),
+    load,
+    conflict: if load > policy.capacity {
+      Conflict { needed: load, available: policy.capacity }
+    } else {
+      none
+    },
   }
 }
 
-fn options_for(side: Verdict, current: Score?, items: Deque<Item>, policy: Policy) -> List<Option> {
+fn latest_scores(items: Deque<Item>, count: Size) -> List<Score> {
+  first = max(items.size - count, 0)
+  List.filled_by(items.size - first, at => items[first + at].score)
+}
+
+// The latest scores are in ascending order.
+fn options_for(
+  side: Verdict,
+  current: Score?,
+  items: Deque<Item>,
+  latest: [Score],
+  policy: Policy,
+) -> List<Option> {
   observations = observe(items, side, policy.patience)
   candidates_for(side, current, observations, policy.min_verdicts).map(candidate => Option {
     cutoff: candidate.cutoff,
@@ -45,7 +79,19 @@ fn options_for(side: Verdict, current: Score?, items: Deque<Item>, policy: Polic
       candidate.tally.error_bound(policy.audit_share, policy.confidence)
     },
     right_weight: candidate.tally.right_weight,
+    covered: count_covered(side, candidate.cutoff, latest),
   })
+}
+
+fn count_covered(side: Verdict, cutoff: Score?, ascending: [Score]) -> Size {
+  match side {
+    :accept => ascending.size - ascending.partition_point(score => not covers(side, cutoff, score))
+    :reject => ascending.partition_point(score => covers(side, cutoff, score))
+  }
+}
+
+fn cutoffs_of(pair: Pair) -> Cutoffs {
+  Cutoffs.of(pair.reject.cutoff, pair.accept.cutoff) else panic("a pair never overlaps")
 }
 
 fn errors_of(option: Option) -> Errors {
