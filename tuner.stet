@@ -8,7 +8,7 @@ pub module
 
 import random
 import ./tuning/cutoffs
-import ./tuning/history { Chance, History }
+import ./tuning/history { History }
 import ./tuning/plan
 import ./tuning/policy as policies
 
@@ -22,15 +22,19 @@ pub type Priority = policies.Priority
 pub type Confidence = policies.Confidence
 pub type Policy = policies.Policy
 pub type PolicyError = policies.PolicyError
+pub type Chance = history.Chance
 pub type Ticket = history.Ticket
 pub type TicketError = history.TicketError
 pub type Errors = plan.Errors
 pub type Conflict = plan.Conflict
 pub type Report = plan.Report
 
-// What to do with an item. An audited item is decided automatically, and goes to a reviewer as
-// well.
-pub type Decision = automatic(Verdict) | audit(Verdict, Ticket) | review(Ticket)
+// What to do with an item.
+// - automatic: apply the verdict.
+// - audit: apply the verdict, and send the item to a reviewer as well.
+// - review: send the item to a reviewer, who decides.
+// - deferred: it needs a reviewer, but there's no room. This only happens if capacity comes first.
+pub type Decision = automatic(Verdict) | audit(Verdict, Ticket) | review(Ticket) | deferred
 
 pub data NanScore {}
 
@@ -41,6 +45,7 @@ NanScore is Shown {
 pub type Tuner {
   pub readonly policy: Policy,
   pub readonly cutoffs: Cutoffs,
+  review_chance: Chance,
   history: History,
   rng: random.Rng,
 }
@@ -48,20 +53,29 @@ pub type Tuner {
 // Both automatic regions start closed. The seed determines which items are audited.
 pub fn Tuner.new(policy: Policy, seed: i128) -> Tuner fails PolicyError {
   if policy.problem() is some(problem) { fail problem }
-  Tuner { policy, cutoffs: Cutoffs.closed(), history: History.new(), rng: random.new(seed) }
+  var tuner = Tuner {
+    policy,
+    cutoffs: Cutoffs.closed(),
+    review_chance: 1,
+    history: History.new(),
+    rng: random.new(seed),
+  }
+
+  _ = tuner.retune()
+  tuner
 }
 
 // Decides what to do with an item that has this score.
 pub fn Tuner.submit(edit self, score: F64) -> Decision fails NanScore {
   if score.is_nan() { fail NanScore {} }
   region = @cutoffs.region(score)
-  chance: Chance = if region is :review { 1 } else { @policy.audit_share }
+  chance: Chance = if region is :review { @review_chance } else { @policy.audit_share }
   is_sent = @rng.below(policies.whole) < chance.units
   ticket = @history.add(score, chance, is_sent)
   @history.keep_latest(@policy.window)
   match region {
     :automatic(verdict) => if is_sent { :audit(verdict, ticket) } else { :automatic(verdict) }
-    :review => :review(ticket)
+    :review => if is_sent { :review(ticket) } else { :deferred }
   }
 }
 
@@ -74,5 +88,6 @@ pub fn Tuner.record(edit self, ticket: Ticket, verdict: Verdict) fails TicketErr
 pub fn Tuner.retune(edit self) -> Report {
   report = plan.plan(@history.items, @cutoffs, @policy)
   @cutoffs = report.cutoffs
+  @review_chance = report.review_chance
   report
 }

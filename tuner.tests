@@ -11,7 +11,7 @@ const usual = Policy {
 fn ticket_of(decision: Decision) -> Ticket? {
   match decision {
     :audit(_, ticket) | :review(ticket) => ticket
-    :automatic(_) => none
+    :automatic(_) | :deferred => none
   }
 }
 
@@ -143,4 +143,37 @@ test "the load follows the latest scores, and not the whole window" {
   expect tuner.retune().load == 0.2
   tuner.feed(75, 0.5, none)
   expect tuner.retune().conflict == Conflict { needed: 0.8, available: 0.6 }
+}
+
+test "with capacity first, a conflict is reported and a region goes over its target" {
+  var tuner = with_doubtful_items(Policy { ..usual, capacity: 0.4, priority: :capacity })
+  report = tuner.retune()
+  expect report.conflict == Conflict { needed: 0.52, available: 0.4 }
+  expect tuner.edges() == (0.1, 0.6) and report.load == 0.36 and report.review_chance == 1
+  expect report.accept_errors.rate == 0.1 and report.reject_errors.bound <= 0.05
+}
+
+test "the regions go back within their targets when there's room again" {
+  var tuner = with_doubtful_items(Policy { ..usual, capacity: 0.4, priority: :capacity })
+  _ = tuner.retune()
+  tuner.policy.capacity = 0.6
+  expect tuner.retune().conflict is none and tuner.edges() == (0.1, 0.9)
+}
+
+test "capacity doesn't open a region without verdicts, and the excess is deferred" {
+  var tuner = Tuner.new(Policy { ..usual, capacity: 0.3, priority: :capacity }, 1)
+  expect 1100 <= tuner.feed(4000, 0.9, none) <= 1300
+  report = tuner.retune()
+  expect report.cutoffs == Cutoffs.closed()
+    and report.conflict == Conflict { needed: 1, available: 0.3 }
+  expect report.review_chance == 0.3 and report.load == 0.3
+}
+
+test "a verdict is weighted by the chance that its item had, even if that has changed" {
+  var tuner = Tuner.new(Policy { ..usual, capacity: 0.25, priority: :capacity }, 1)
+  wrong = tuner.feed(40, 0.9, :reject)
+  tuner.policy.capacity = 1
+  _ = tuner.retune()
+  tuner.feed(2000 - 4 * wrong, 0.9, :accept)
+  expect wrong > 0 and tuner.retune().accept_errors.rate == Share.units(wrong * 2000)
 }

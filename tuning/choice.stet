@@ -1,7 +1,7 @@
 // Chooses one option for each automatic region.
 
 import ./cutoffs { Score, are_apart }
-import ./policy { Share }
+import ./policy { Share, whole }
 
 // A cutoff that a region could take, and how it would do. `covered` is how many of the latest items
 // it would decide.
@@ -42,6 +42,49 @@ pub fn best_pair(options: Options, limits: Limits, needed: Size) -> Pair {
   }
 
   best
+}
+
+// Returns the pair that covers the needed items, or as many as any pair can, while going as little
+// over the targets as possible.
+pub fn stretched_pair(options: Options, targets: Limits, needed: Size) -> Pair {
+  goal = min(needed, best_pair(options, targets.times(whole * whole), needed).covered())
+
+  // Both limits rise in proportion to their targets, until there's room.
+  factor = least(whole, whole * whole, tried => reaches(options, targets.times(tried), goal))
+  raised = targets.times(factor)
+
+  // One side's last step may have been large enough to spare the other.
+  accept = least(
+    targets.accept,
+    raised.accept,
+    tried => reaches(options, Limits { ..raised, accept: tried }, goal),
+  )
+  reject = least(
+    targets.reject,
+    raised.reject,
+    tried => reaches(options, Limits { accept, reject: tried }, goal),
+  )
+  best_pair(options, Limits { accept, reject }, needed)
+}
+
+fn reaches(options: Options, limits: Limits, goal: Size) -> Bool {
+  best_pair(options, limits, goal).covered() >= goal
+}
+
+// The factor is in millionths. The largest lifts any target to 1, except a target of 0.
+fn Limits.times(self, factor: Size) -> Limits {
+  Limits { accept: @accept * factor / whole, reject: @reject * factor / whole }
+}
+
+// Finds the least number that passes a test, which `high` and all the numbers above that one do.
+fn least(low: Size, high: Size, passes: fn(Size) -> Bool) -> Size {
+  var from = low, to = high
+  while from < to {
+    middle = from + (to - from) / 2
+    if passes(middle) { to = middle } else { from = middle + 1 }
+  }
+
+  to
 }
 
 fn Pair.covered(self) -> Int { @accept.covered + @reject.covered }

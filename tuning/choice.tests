@@ -34,3 +34,36 @@ test "a pair that fits the capacity is preferred to a more accurate one" {
   expect best_pair(Options { accept, reject }, one_percent, 210).edges() == (0.5, 0.9)
   expect best_pair(Options { accept, reject }, one_percent, 211).edges() == (0.1, 0.5)
 }
+
+// Both sides can take 100 items within 1%, and 10 or 20 more by going over it.
+fn stretchable() -> Options {
+  Options {
+    accept: side_of([(0.9, 0.01, 100.0, 100), (0.8, 0.02, 108.0, 110), (0.7, 0.06, 112.0, 120)]),
+    reject: side_of([(0.1, 0.01, 100.0, 100), (0.2, 0.03, 107.0, 110), (0.3, 0.04, 113.0, 120)]),
+  }
+}
+
+test "the limits are stretched no further than the capacity needs" {
+  expect stretched_pair(stretchable(), one_percent, 201).edges() == (0.1, 0.8)
+  expect stretched_pair(stretchable(), one_percent, 220).edges() == (0.2, 0.8)
+  expect stretched_pair(stretchable(), one_percent, 221).edges() == (0.3, 0.8)
+  expect stretched_pair(stretchable(), one_percent, 1000).edges() == (0.3, 0.7)
+}
+
+test "the side with the looser target gives way first" {
+  targets = Limits { accept: 10_000, reject: 20_000 }
+  expect stretched_pair(stretchable(), targets, 201).edges() == (0.2, 0.9)
+}
+
+test "a side isn't stretched if the other's step makes room anyway" {
+  options = Options {
+    ..stretchable(),
+    reject: side_of([(0.1, 0.01, 100.0, 100), (0.3, 0.04, 140.0, 150)]),
+  }
+
+  expect stretched_pair(options, one_percent, 230).edges() == (0.3, 0.9)
+}
+
+test "the smallest target can be stretched, but a target of 0 can't" {
+  expect stretched_pair(stretchable(), Limits { accept: 1, reject: 0 }, 1000).edges() == (none, 0.7)
+}

@@ -1,6 +1,7 @@
 // How much work a pair of cutoffs makes for the reviewers. The arithmetic is exact.
 
 import ./cutoffs { Cutoffs, Score }
+import ./history { Chance }
 import ./policy { Share, whole }
 
 // How some items divide between the automatic regions and the review region.
@@ -22,6 +23,18 @@ pub fn Traffic.load(self, audit_share: Share, review_chance: Share) -> Share {
 
   tickets = @automatic * audit_share.units + @review * review_chance.units
   Share.units(tickets.ceil_div(@automatic + @review))
+}
+
+// Returns the highest chance of review that an item in the review region can be given within
+// capacity. It's never below an audit's, so every score goes on being sampled.
+pub fn Traffic.affordable_chance(self, audit_share: Chance, capacity: Share) -> Chance {
+  require audit_share <= capacity
+
+  claim result >= audit_share and @load(audit_share, result) <= capacity
+  claim result == 1 or @load(audit_share, Share.units(result.units + 1)) > capacity
+
+  left = (@automatic + @review) * capacity.units - @automatic * audit_share.units
+  if left >= @review * whole { 1 } else { Chance.units(left / @review) }
 }
 
 // Returns how many of these items have to be automatic for the rest to be reviewed within capacity.

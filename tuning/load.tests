@@ -15,3 +15,9 @@ test automatic_needed {
   100, 0.05, 0.05     => 100
   100, 1, 1           => 0
 }
+
+test "review gets what the audits leave of the capacity" {
+  expect Traffic { automatic: 50, review: 50 }.affordable_chance(0.1, 0.3) == 0.5
+  expect Traffic { automatic: 50, review: 50 }.affordable_chance(0.1, 0.1) == 0.1
+  expect Traffic { automatic: 50, review: 0 }.affordable_chance(0.1, 0.1) == 1
+}

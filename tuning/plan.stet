@@ -1,10 +1,10 @@
 // Works out the cutoffs that the history and the policy call for.
 
 import ./candidates { candidates_for }
-import ./choice { Limits, Option, Options, Pair, best_pair }
+import ./choice { Limits, Option, Options, Pair, best_pair, stretched_pair }
 import ./cutoffs { Cutoffs, Score, Verdict, covers }
 import ./evidence { observe }
-import ./history { Item }
+import ./history { Chance, Item }
 import ./load { Traffic, automatic_needed }
 import ./policy { Policy, Share }
 
@@ -19,6 +19,10 @@ pub data Report {
   cutoffs: Cutoffs,
   accept_errors: Errors,
   reject_errors: Errors,
+
+  // The chance that an item in the review region goes to a reviewer and isn't deferred. It's below
+  // 1 only if capacity comes first, and the verdicts don't back regions that are wide enough.
+  review_chance: Chance,
 
   // The share of the items that reviewers can expect to be sent, including audits.
   load: Share,
@@ -38,20 +42,32 @@ pub fn plan(items: Deque<Item>, current: Cutoffs, policy: Policy) -> Report {
   }
 
   needed = automatic_needed(latest.size, policy.audit_share, policy.capacity)
-  pair = best_pair(options, targets, needed)
+  on_target = best_pair(options, targets, needed)
+  conflict = conflict_of(Traffic.of(latest, cutoffs_of(on_target)), policy)
+  must_cut_review = conflict is not none and policy.priority is :capacity
+
+  pair = if must_cut_review { stretched_pair(options, targets, needed) } else { on_target }
   cutoffs = cutoffs_of(pair)
-  load = Traffic.of(latest, cutoffs).load(policy.audit_share, 1)
+  traffic = Traffic.of(latest, cutoffs)
+  review_chance: Chance = if must_cut_review {
+    traffic.affordable_chance(policy.audit_share, policy.capacity)
+  } else {
+    1
+  }
+
   Report {
     cutoffs,
     accept_errors: errors_of(pair.accept),
     reject_errors: errors_of(pair.reject),
-    load,
-    conflict: if load > policy.capacity {
-      Conflict { needed: load, available: policy.capacity }
-    } else {
-      none
-    },
+    review_chance,
+    load: traffic.load(policy.audit_share, review_chance),
+    conflict,
   }
+}
+
+fn conflict_of(on_target: Traffic, policy: Policy) -> Conflict? {
+  needed = on_target.load(policy.audit_share, 1)
+  if needed > policy.capacity { Conflict { needed, available: policy.capacity } } else { none }
 }
 
 fn latest_scores(items: Deque<Item>, count: Size) -> List<Score> {
