@@ -91,3 +91,14 @@ pub fn Tuner.retune(edit self) -> Report {
   @review_chance = report.review_chance
   report
 }
+
+// Replaces the policy, as when the capacity changes, and retunes under it at once.
+pub fn Tuner.set_policy(edit self, policy: Policy) -> Report fails PolicyError {
+  claim fails == (policy.problem() is not none)
+  claim if fails { identical(self, old self) } else { @policy == policy }
+
+  if policy.problem() is some(problem) { fail problem }
+  @policy = policy
+  @history.keep_latest(policy.window)
+  @retune()
+}

@@ -156,8 +156,8 @@ test "with capacity first, a conflict is reported and a region goes over its tar
 test "the regions go back within their targets when there's room again" {
   var tuner = with_doubtful_items(Policy { ..usual, capacity: 0.4, priority: :capacity })
   _ = tuner.retune()
-  tuner.policy.capacity = 0.6
-  expect tuner.retune().conflict is none and tuner.edges() == (0.1, 0.9)
+  report = tuner.set_policy(Policy { ..tuner.policy, capacity: 0.6 })
+  expect report.conflict is none and tuner.edges() == (0.1, 0.9)
 }
 
 test "capacity doesn't open a region without verdicts, and the excess is deferred" {
@@ -172,8 +172,24 @@ test "capacity doesn't open a region without verdicts, and the excess is deferre
 test "a verdict is weighted by the chance that its item had, even if that has changed" {
   var tuner = Tuner.new(Policy { ..usual, capacity: 0.25, priority: :capacity }, 1)
   wrong = tuner.feed(40, 0.9, :reject)
-  tuner.policy.capacity = 1
-  _ = tuner.retune()
+  _ = tuner.set_policy(Policy { ..tuner.policy, capacity: 1 })
   tuner.feed(2000 - 4 * wrong, 0.9, :accept)
   expect wrong > 0 and tuner.retune().accept_errors.rate == Share.units(wrong * 2000)
+}
+
+test "a new policy takes effect at once, and a bad one changes nothing" {
+  var tuner = trained()
+  expect tuner.set_policy(Policy { ..usual, capacity: 0.1 }) fails :audits_exceed_capacity
+  expect tuner.policy == usual and tuner.edges() == (0.1, 0.9)
+
+  // The smaller window has room for only the rejected items.
+  _ = tuner.set_policy(Policy { ..usual, window: 1000 })
+  expect tuner.edges() == (0.1, none)
+}
+
+test "a target of 0 closes its region, even with capacity first" {
+  var tuner = trained()
+  report =
+    tuner.set_policy(Policy { ..usual, reject_error_target: 0, capacity: 0.3, priority: :capacity })
+  expect tuner.edges() == (none, 0.9) and report.review_chance == 0.4
 }
