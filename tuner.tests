@@ -193,3 +193,11 @@ test "a target of 0 closes its region, even with capacity first" {
     tuner.set_policy(Policy { ..usual, reject_error_target: 0, capacity: 0.3, priority: :capacity })
   expect tuner.edges() == (none, 0.9) and report.review_chance == 0.4
 }
+
+test "overdue tickets are reported, and a late verdict still counts" {
+  var tuner = Tuner.new(usual, 1)
+  tickets = List.filled_by(1000, _ => ticket_of(tuner.submit(0.9)) else panic("all are reviewed"))
+  expect tuner.retune().overdue == 900 and tuner.edges() == (none, none)
+  for ticket in tickets { tuner.record(ticket, :accept) }
+  expect tuner.retune().overdue == 0 and tuner.edges() == (none, 0.9)
+}

@@ -10,7 +10,7 @@ pub data Observation { score: Score, chance: Chance, finding: Finding }
 
 // Returns what each item that was sent to a reviewer says of giving it this side's verdict.
 pub fn observe(items: Deque<Item>, side: Verdict, patience: Size) -> List<Observation> {
-  first_in_time = max(items.size - patience, 0)
+  first_in_time = first_still_in_time(items, patience)
 
   // Reviewers may be slowest on the items that are wrong, so the verdicts that come back first are
   // no fair sample. One that agrees is held until every earlier ticket is answered or overdue.
@@ -28,6 +28,15 @@ pub fn observe(items: Deque<Item>, side: Verdict, patience: Size) -> List<Observ
 
   observations
 }
+
+pub fn count_overdue(items: Deque<Item>, patience: Size) -> Size {
+  var overdue = 0
+  for at in 0..first_still_in_time(items, patience) { overdue += Int(items[at].review is :waiting) }
+  overdue
+}
+
+// Returns the position of the oldest item that has fewer than `patience` items after it.
+fn first_still_in_time(items: Deque<Item>, patience: Size) -> Size { max(items.size - patience, 0) }
 
 fn finding_of(review: Review, side: Verdict, is_overdue: Bool, is_held: Bool) -> Finding {
   // Only a reviewer can show that a decision was right, and bad news is never held back.

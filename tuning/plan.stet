@@ -3,7 +3,7 @@
 import ./candidates { candidates_for }
 import ./choice { Limits, Option, Options, Pair, best_pair, stretched_pair }
 import ./cutoffs { Cutoffs, Score, Verdict, covers }
-import ./evidence { observe }
+import ./evidence { count_overdue, observe }
 import ./history { Chance, Item }
 import ./load { Traffic, automatic_needed }
 import ./policy { Policy, Share }
@@ -27,6 +27,9 @@ pub data Report {
   // The share of the items that reviewers can expect to be sent, including audits.
   load: Share,
   conflict: Conflict?,
+
+  // How many tickets are overdue. Each counts as an error until it's answered.
+  overdue: Size,
 }
 
 pub fn plan(items: Deque<Item>, current: Cutoffs, policy: Policy) -> Report {
@@ -62,6 +65,7 @@ pub fn plan(items: Deque<Item>, current: Cutoffs, policy: Policy) -> Report {
     review_chance,
     load: traffic.load(policy.audit_share, review_chance),
     conflict,
+    overdue: count_overdue(items, policy.patience),
   }
 }
 
