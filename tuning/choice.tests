@@ -67,3 +67,59 @@ test "a side isn't stretched if the other's step makes room anyway" {
 test "the smallest target can be stretched, but a target of 0 can't" {
   expect stretched_pair(stretchable(), Limits { accept: 1, reject: 0 }, 1000).edges() == (none, 0.7)
 }
+
+// What one more score adds to each side's region.
+data Level { accept_bound: Small, reject_bound: Small, items: Small }
+type Small = Int where 0 <= it <= 5
+
+// Each level is one score, which both sides can reach from their own ends.
+fn options_over(levels: [Level]) -> Options {
+  accept = List.filled_by(levels.size, step => {
+    at = levels.size - 1 - step
+    covered = levels[at..].sum(level => level.items)
+    (Score(F64(at)), Share.units(levels[at].accept_bound + 1), F64(step + 1), Size(covered))
+  })
+
+  reject = List.filled_by(levels.size, at => {
+    covered = levels[..at + 1].sum(level => level.items)
+    (Score(F64(at)), Share.units(levels[at].reject_bound + 1), F64(at + 1), Size(covered))
+  })
+
+  Options { accept: side_of(accept), reject: side_of(reject) }
+}
+
+// How far over its target the worse side is, in sixtieths of the target, and at least 60.
+fn Pair.overshoot(self, targets: Limits) -> Int {
+  max(
+    60,
+    max(
+      @accept.error_bound.units * 60 / targets.accept,
+      @reject.error_bound.units * 60 / targets.reject,
+    ),
+  )
+}
+
+test "trying every pair finds none that's better" (
+  levels: List<Level>,
+  a: Small,
+  r: Small,
+  needed: u8,
+) {
+  options = options_over(levels.first_items(12))
+  targets = Limits { accept: a + 1, reject: r + 1 }
+  pairs = options.accept
+    .flat_map(accept => options.reject.map(reject => Pair { accept, reject }))
+    .filter(pair => are_apart(pair.reject.cutoff, pair.accept.cutoff))
+
+  on_target = pairs.filter(pair => pair.overshoot(targets) == 60)
+  best = best_pair(options, targets, needed % 40)
+  expect on_target.has(best)
+    and on_target.all(pair => pair.rank(needed % 40) <= best.rank(needed % 40))
+
+  stretched = stretched_pair(options, targets, needed % 40)
+  reach = min(stretched.covered(), needed % 40)
+  expect pairs.has(stretched) and pairs.all(pair => min(pair.covered(), needed % 40) <= reach)
+  expect pairs.all(
+    pair => pair.covered() < reach or pair.overshoot(targets) >= stretched.overshoot(targets)
+  )
+}
