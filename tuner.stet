@@ -6,6 +6,7 @@
 
 pub module
 
+import bytes { Bytes }
 import random
 import ./tuning/cutoffs
 import ./tuning/history { History }
@@ -49,6 +50,10 @@ pub type Tuner {
   history: History,
   rng: random.Rng,
 }
+  claim @policy.problem() is none
+
+// Save a tuner with `bytes.encode`, and its tickets and its draws carry on where they left off.
+pub Tuner is Bytes
 
 // Both automatic regions start closed. The seed determines which items are audited.
 pub fn Tuner.new(policy: Policy, seed: i128) -> Tuner fails PolicyError {

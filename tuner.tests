@@ -201,3 +201,42 @@ test "overdue tickets are reported, and a late verdict still counts" {
   for ticket in tickets { tuner.record(ticket, :accept) }
   expect tuner.retune().overdue == 0 and tuner.edges() == (none, 0.9)
 }
+
+test "a saved tuner carries on as the original does" {
+  var original = trained()
+  ticket = ticket_of(original.submit(0.5)) else panic("0.5 is reviewed")
+  var restored = bytes.try_decode<Tuner>(bytes.encode(original)) else panic("it was just saved")
+  original.record(ticket, :accept)
+  restored.record(ticket, :accept)
+  for _ in 0..200 { expect restored.submit(0.9) == original.submit(0.9) }
+  expect restored.retune() == original.retune()
+}
+
+test "a damaged save is refused, or gives a tuner that still works" {
+  var small = Tuner.new(
+    Policy {
+      ..usual,
+      accept_error_target: 1,
+      reject_error_target: 1,
+      min_verdicts: 2,
+      window: 8,
+      patience: 2,
+    },
+    1,
+  )
+  small.feed(5, 0.9, :accept)
+  small.feed(5, 0.1, :reject)
+  _ = small.retune()
+  expect small.edges() == (0.1, 0.9)
+  saved = bytes.encode(small)
+  for at in 0..saved.size {
+    expect bytes.try_decode<Tuner>(saved[..at]) is none
+    for byte in [u8(0), 1, 0x7f, 0xff] {
+      var damaged = copy saved
+      damaged[at] = byte
+      var loaded = bytes.try_decode<Tuner>(damaged) else continue
+      loaded.feed(3, 0.5, :accept)
+      expect loaded.retune().load > 0
+    }
+  }
+}

@@ -1,5 +1,7 @@
 // The two cutoffs, and the three regions that they divide the scores into.
 
+import bytes { Bytes }
+
 // A higher score means that an item is more likely to deserve acceptance. Any scale will do.
 pub type Score = F64 where not it.is_nan()
 
@@ -11,6 +13,8 @@ pub type Region = automatic(Verdict) | review
 // Each cutoff belongs to its automatic region. A cutoff of none means that the region is closed.
 pub type Cutoffs { pub readonly reject_up_to: Score?, pub readonly accept_from: Score? }
   claim are_apart(@reject_up_to, @accept_from)
+
+pub Cutoffs is Bytes
 
 // Returns cutoffs that leave every score to the reviewers.
 pub fn Cutoffs.closed() -> Cutoffs { Cutoffs { reject_up_to: none, accept_from: none } }

@@ -1,5 +1,6 @@
 // The latest items, and what has come of those that were sent to reviewers.
 
+import bytes { Bytes }
 import ./cutoffs { Score, Verdict }
 import ./policy { Share }
 
@@ -27,6 +28,8 @@ pub TicketError is Shown {
 
 // The items are oldest first. A ticket is the number of items that were submitted before its own.
 pub type History { pub readonly items: Deque<Item>, forgotten: Size }
+
+pub History is Bytes
 
 pub fn History.new() -> History { History { items: Deque(), forgotten: 0 } }
 
