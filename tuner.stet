@@ -51,6 +51,7 @@ pub type Tuner {
   rng: random.Rng,
 }
   claim @policy.problem() is none
+  claim @review_chance == 1 or @policy.priority is :capacity
 
 // Save a tuner with `bytes.encode`, and its tickets and its draws carry on where they left off.
 pub Tuner is Bytes
@@ -72,6 +73,17 @@ pub fn Tuner.new(policy: Policy, seed: i128) -> Tuner fails PolicyError {
 
 // Decides what to do with an item that has this score.
 pub fn Tuner.submit(edit self, score: F64) -> Decision fails NanScore {
+  claim fails == score.is_nan()
+  claim if fails { identical(self, old self) }
+  claim identical(@cutoffs, old @cutoffs)
+  claim if succeeds {
+    match result {
+      :automatic(verdict) | :audit(verdict, _) => @cutoffs.region(score) == :automatic(verdict)
+      :review(_) => @cutoffs.region(score) is :review
+      :deferred => @cutoffs.region(score) is :review and @policy.priority is :capacity
+    }
+  }
+
   if score.is_nan() { fail NanScore {} }
   region = @cutoffs.region(score)
   chance: Chance = if region is :review { @review_chance } else { @policy.audit_share }
@@ -91,6 +103,9 @@ pub fn Tuner.record(edit self, ticket: Ticket, verdict: Verdict) fails TicketErr
 
 // Resets both cutoffs from the verdicts in the window.
 pub fn Tuner.retune(edit self) -> Report {
+  claim identical(@cutoffs, result.cutoffs) and @review_chance == result.review_chance
+  claim result.keeps_priority(@policy)
+
   report = plan.plan(@history.items, @cutoffs, @policy)
   @cutoffs = report.cutoffs
   @review_chance = report.review_chance
@@ -104,6 +119,7 @@ pub fn Tuner.set_policy(edit self, policy: Policy) -> Report fails PolicyError {
 
   if policy.problem() is some(problem) { fail problem }
   @policy = policy
+  @review_chance = 1
   @history.keep_latest(policy.window)
   @retune()
 }

@@ -13,7 +13,7 @@ pub data Option {
   covered: Size,
 }
 
-// Each list is from narrowest to widest, and starts with the closed region, whose bound is 0.
+// Each list is from narrowest to widest.
 pub data Options { accept: List<Option>, reject: List<Option> }
 
 pub data Pair { accept: Option, reject: Option }
@@ -26,6 +26,12 @@ pub data Limits { accept: Size, reject: Size }
 //
 // Covering the `needed` items, or as many as possible, comes before that.
 pub fn best_pair(options: Options, limits: Limits, needed: Size) -> Pair {
+  proved require options.start_closed()
+
+  claim result.accept.error_bound.units <= limits.accept
+    and result.reject.error_bound.units <= limits.reject
+  claim result.is_from(options)
+
   var best = Pair { accept: options.accept[0], reject: options.reject[0] }
   var widest = options.reject.size - 1
   for accept in options.accept {
@@ -47,6 +53,10 @@ pub fn best_pair(options: Options, limits: Limits, needed: Size) -> Pair {
 // Returns the pair that covers the needed items, or as many as any pair can, while going as little
 // over the targets as possible.
 pub fn stretched_pair(options: Options, targets: Limits, needed: Size) -> Pair {
+  proved require options.start_closed()
+
+  claim result.is_from(options)
+
   goal = min(needed, best_pair(options, targets.times(whole * whole), needed).covered())
 
   // Both limits rise in proportion to their targets, until there's room.
@@ -68,6 +78,8 @@ pub fn stretched_pair(options: Options, targets: Limits, needed: Size) -> Pair {
 }
 
 fn reaches(options: Options, limits: Limits, goal: Size) -> Bool {
+  proved require options.start_closed()
+
   best_pair(options, limits, goal).covered() >= goal
 }
 
@@ -91,4 +103,17 @@ fn Pair.covered(self) -> Int { @accept.covered + @reject.covered }
 
 fn Pair.rank(self, needed: Size) -> (Int, F64) {
   (min(@covered(), needed), @accept.right_weight + @reject.right_weight)
+}
+
+// The closed region is always there to fall back on, since it meets any limit and overlaps nothing.
+pub spec fn starts_closed(side: [Option]) -> Bool {
+  side.size > 0 and side[0].cutoff is none and side[0].error_bound == 0
+}
+
+pub spec fn Options.start_closed(self) -> Bool { starts_closed(@accept) and starts_closed(@reject) }
+
+pub spec fn Pair.is_from(self, options: Options) -> Bool {
+  are_apart(@reject.cutoff, @accept.cutoff)
+    and (any option in options.accept { identical(option, @accept) })
+    and any option in options.reject { identical(option, @reject) }
 }

@@ -32,7 +32,25 @@ pub data Report {
   overdue: Size,
 }
 
+// Whichever of the error targets and the capacity comes first is kept, and the other is given up
+// only with a report of the conflict.
+pub spec fn Report.keeps_priority(self, policy: Policy) -> Bool {
+  meets_targets = @accept_errors.bound <= policy.accept_error_target
+    and @reject_errors.bound <= policy.reject_error_target
+  reviews_all = @review_chance == 1
+  fits = @load <= policy.capacity
+  if @conflict is none { return meets_targets and reviews_all and fits }
+  match policy.priority {
+    :error_targets => meets_targets and reviews_all and not fits
+    :capacity => fits
+  }
+}
+
 pub fn plan(items: Deque<Item>, current: Cutoffs, policy: Policy) -> Report {
+  require policy.problem() is none
+
+  claim result.keeps_priority(policy)
+
   latest = latest_scores(items, policy.load_window).sorted()
   options = Options {
     accept: options_for(:accept, current.accept_from, items, latest, policy),
