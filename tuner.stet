@@ -105,6 +105,8 @@ pub fn Tuner.record(edit self, ticket: Ticket, verdict: Verdict) fails TicketErr
 pub fn Tuner.retune(edit self) -> Report {
   claim identical(@cutoffs, result.cutoffs) and @review_chance == result.review_chance
   claim result.keeps_priority(@policy)
+  claim identical(@history, old @history) and @policy == old @policy
+  claim plan.is_backed_move(old @cutoffs, @cutoffs, @history.items.items(), @policy.min_verdicts)
 
   report = plan.plan(@history.items, @cutoffs, @policy)
   @cutoffs = report.cutoffs
@@ -116,6 +118,13 @@ pub fn Tuner.retune(edit self) -> Report {
 pub fn Tuner.set_policy(edit self, policy: Policy) -> Report fails PolicyError {
   claim fails == (policy.problem() is not none)
   claim if fails { identical(self, old self) } else { @policy == policy }
+  claim if succeeds {
+    identical(@cutoffs, result.cutoffs) and result.keeps_priority(policy)
+  }
+
+  claim if succeeds {
+    plan.is_backed_move(old @cutoffs, @cutoffs, @history.items.items(), policy.min_verdicts)
+  }
 
   if policy.problem() is some(problem) { fail problem }
   @policy = policy

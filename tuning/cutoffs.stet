@@ -55,6 +55,11 @@ pub fn covers(side: Verdict, cutoff: Score?, score: Score) -> Bool {
   }
 }
 
+// Whether moving a region's cutoff adds any scores to it.
+pub spec fn widens(side: Verdict, from: Score?, to: Score?) -> Bool {
+  to is some(edge) and not covers(side, from, edge)
+}
+
 pub proof fn regions_never_overlap(cutoffs: Cutoffs, score: Score) {
   claim not (covers(:accept, cutoffs.accept_from, score)
     and covers(:reject, cutoffs.reject_up_to, score))

@@ -1,9 +1,9 @@
 // Works out the cutoffs that the history and the policy call for.
 
 import ./candidates { candidates_for }
-import ./choice { Limits, Option, Options, Pair, best_pair, stretched_pair }
-import ./cutoffs { Cutoffs, Score, Verdict, covers }
-import ./evidence { count_overdue, observe }
+import ./choice { Limits, Option, Options, Pair, best_pair, starts_closed, stretched_pair }
+import ./cutoffs { Cutoffs, Score, Verdict, covers, widens }
+import ./evidence { count_overdue, observe, verdicts_between }
 import ./history { Chance, Item }
 import ./load { Traffic, automatic_needed }
 import ./policy { Policy, Share }
@@ -46,10 +46,27 @@ pub spec fn Report.keeps_priority(self, policy: Policy) -> Bool {
   }
 }
 
+pub spec fn is_backed_move(from: Cutoffs, to: Cutoffs, items: [Item], min_verdicts: Int) -> Bool {
+  is_backed(:accept, from.accept_from, to.accept_from, items, min_verdicts)
+    and is_backed(:reject, from.reject_up_to, to.reject_up_to, items, min_verdicts)
+}
+
+// A region doesn't widen, unless reviewers gave its verdict to enough items among the added scores.
+spec fn is_backed(
+  side: Verdict,
+  from: Score?,
+  to: Score?,
+  items: [Item],
+  min_verdicts: Int,
+) -> Bool {
+  not widens(side, from, to) or verdicts_between(side, from, to, items) >= min_verdicts
+}
+
 pub fn plan(items: Deque<Item>, current: Cutoffs, policy: Policy) -> Report {
   require policy.problem() is none
 
   claim result.keeps_priority(policy)
+  claim is_backed_move(current, result.cutoffs, items.items(), policy.min_verdicts)
 
   latest = latest_scores(items, policy.load_window).sorted()
   options = Options {
@@ -105,6 +122,11 @@ fn options_for(
   latest: [Score],
   policy: Policy,
 ) -> List<Option> {
+  claim starts_closed(result)
+  claim every option in result {
+    is_backed(side, current, option.cutoff, items.items(), policy.min_verdicts)
+  }
+
   observations = observe(items, side, policy.patience)
   candidates_for(side, current, observations, policy.min_verdicts).map(candidate => Option {
     cutoff: candidate.cutoff,
