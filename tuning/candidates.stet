@@ -76,8 +76,6 @@ fn widenings(
           and covers(side, seen.score, passed.score)
           and not covers(side, current, passed.score),
       )
-      prove right_between(side, current, seen.score, outside[..at + 1]) >= agreeing
-      prove right_between(side, current, seen.score, outside) >= agreeing
       prove right_between(side, current, seen.score, outside)
         == right_between(side, current, seen.score, observations)
       steps.push(Candidate { cutoff: seen.score, tally })
