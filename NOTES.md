@@ -13,3 +13,16 @@
 5. A verdict counts once, weighted by how unlikely its item was to be seen when it was submitted.
 6. If my error targets need more review than I have, I'm told.
 7. The priority that I declared is kept: either no region is over its error target, or the planned review fits my capacity.
+
+## Other rules that a user would notice
+- The cutoffs move only in `retune` and `set_policy`, and not as each verdict is recorded.
+- Infinite scores are allowed, and 0.0 and -0.0 are the same score.
+- An automatic region has no outer end, so it also takes scores that are more extreme than any seen so far.
+- A step of widening also needs at least as many agreeing verdicts as it has tickets that don't count yet.
+- If both regions could take the same scores, the cutoffs that get the most decisions right are chosen, among those that fit the capacity.
+- With capacity first, both targets are stretched by the same factor, and then each is pulled back as far as the capacity allows, acceptance first.
+- A deferred item has no ticket, and the tuner doesn't keep it for later. The caller may hold it, or submit it again.
+- With no items yet, the forecast assumes that everything needs review, so the first reports show a conflict unless the capacity is 1.
+- Lowering `audit_share` can close a region at once, since its evidence is counted as if it had been audited at that share.
+- A ticket means something only to the tuner that issued it. A tuner that's restored from an older save issues the later tickets' numbers again.
+- The audit draws follow from the seed, by a generator that isn't cryptographic.

@@ -128,7 +128,7 @@ pub fn Tuner.set_policy(edit self, policy: Policy) -> Report fails PolicyError {
 
   if policy.problem() is some(problem) { fail problem }
   @policy = policy
-  @review_chance = 1
+  @review_chance = 1  // The old chance may not suit the new priority. The retune sets it again.
   @history.keep_latest(policy.window)
   @retune()
 }
