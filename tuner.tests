@@ -31,8 +31,8 @@ fn Tuner.feed(edit self, count: Int, score: F64, verdict: Verdict?) -> ignorable
 fn Tuner.edges(self) -> (Score?, Score?) { (@cutoffs.reject_up_to, @cutoffs.accept_from) }
 
 // Returns a tuner that has seen 1,000 good items at 0.9 and 1,000 bad ones at 0.1.
-fn trained() -> Tuner {
-  var tuner = Tuner.new(usual, 1)
+fn trained(seed: Int = 1) -> Tuner {
+  var tuner = Tuner.new(usual, seed)
   tuner.feed(1000, 0.9, :accept)
   tuner.feed(1000, 0.1, :reject)
   _ = tuner.retune()
@@ -64,6 +64,50 @@ test "verdicts open both regions, and a share of their decisions is audited" {
   expect tuner.submit(0.05) is :automatic(:reject) | :audit(:reject, _)
   expect tuner.submit(0.5) is :review(_)
   expect 1880 <= tuner.feed(10_000, each(0.1, 0.9), none) <= 2120
+}
+
+test "the seed determines which items are audited" {
+  audits = [1, 1, 2].map(seed => {
+    var tuner = trained(seed)
+    List.filled_by(100, _ => tuner.submit(0.9) is :audit(_, _))
+  })
+
+  expect audits[0] == audits[1] and audits[0] != audits[2]
+}
+
+test "a chance of n millionths sends an item on n of the million draws" {
+  var rng = random.new(1)
+  draw = rng.below(1_000_000)
+
+  // A new tuner with capacity first sends an item with a chance equal to its capacity.
+  (chance, is_sent) = each((draw, false), (draw + 1, true))
+  policy = Policy {
+    ..usual,
+    audit_share: 0.000001,
+    capacity: Share.units(chance),
+    priority: :capacity,
+  }
+
+  var tuner = Tuner.new(policy, 1)
+  expect (tuner.submit(0.5) is :review(_)) == is_sent
+}
+
+test "a higher confidence needs more verdicts to open a region" {
+  (confidence, enough) = each((Confidence.p90, 247), (Confidence.p95, 351), (Confidence.p99, 611))
+  var tuner = Tuner.new(Policy { ..usual, confidence }, 1)
+  tuner.feed(enough - 1, 0.9, :accept)
+  expect tuner.retune().cutoffs.accept_from is none
+  tuner.feed(1, 0.9, :accept)
+  expect tuner.retune().cutoffs.accept_from == 0.9
+}
+
+test "a region is open only if its audits alone could keep it open" {
+  var tuner = trained()
+
+  // A 5% target takes about 70 clean verdicts, and each region has 1,000 items to audit.
+  expect tuner.set_policy(Policy { ..usual, audit_share: 0.06 }).cutoffs == Cutoffs.closed()
+  _ = tuner.set_policy(Policy { ..usual, audit_share: 0.08 })
+  expect tuner.edges() == (0.1, 0.9)
 }
 
 test "audits are weighted, so a few bad ones close a region" {
@@ -136,6 +180,32 @@ test "with the error targets first, a conflict is reported and the review goes a
   expect report.conflict == Conflict { needed: 0.52, available: 0.519999 }
   expect tuner.edges() == (0.1, 0.9) and report.load == 0.52
   expect tuner.feed(100, 0.5, none) == 100
+}
+
+// Returns a tuner whose targets would let either region take the items at 0.5.
+fn with_contested_items(good: Int, bad: Int, capacity: Share) -> Tuner {
+  var tuner =
+    Tuner.new(Policy { ..usual, accept_error_target: 0.2, reject_error_target: 0.2, capacity }, 1)
+  tuner.feed(900, 0.9, :accept)
+  tuner.feed(900, 0.1, :reject)
+  tuner.feed(good, 0.5, :accept)
+  tuner.feed(bad, 0.5, :reject)
+  tuner
+}
+
+test "a contested score goes to the side that's right about it" {
+  (good, bad, edges) = each((100, 40, (0.1, 0.5)), (40, 100, (0.5, 0.9)))
+  var tuner = with_contested_items(good, bad, capacity: 1)
+  expect tuner.retune().conflict is none and tuner.edges() == (edges.0, edges.1)
+}
+
+test "there's no conflict if a less accurate pair is on target and fits" {
+  // The items at 0.4 are too few for a step, so they're automatic only if 0.5 is rejected.
+  var tuner = with_contested_items(good: 100, bad: 40, capacity: 1)
+  tuner.feed(20, 0.4, :reject)
+  expect tuner.retune().load > 0.2 and tuner.edges() == (0.1, 0.5)
+  report = tuner.set_policy(Policy { ..tuner.policy, capacity: 0.2 })
+  expect report.conflict is none and tuner.edges() == (0.5, 0.9)
 }
 
 test "the load follows the latest scores, and not the whole window" {

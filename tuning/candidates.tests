@@ -35,6 +35,11 @@ test "a step waits while most of its tickets are pending" {
   expect cutoffs_for(:accept, none, [(4, 0.9, :pending), (4, 0.8, :right)]) == [0.8]
 }
 
+test "a step answers for its own pending tickets, and not for an earlier step's" {
+  expect cutoffs_for(:accept, none, [(5, 0.9, :pending), (5, 0.9, :right), (3, 0.8, :right)])
+    == [0.9, 0.8]
+}
+
 test "a region may narrow or stay without any backing" {
   expect cutoffs_for(:accept, 0.5, [(1, 0.7, :wrong), (1, 0.9, :right)]) == [0.9, 0.7, 0.5]
   expect cutoffs_for(:reject, 0.5, []) == [0.5]

@@ -34,6 +34,14 @@ test "weights don't make a few audits look like many verdicts" {
     == tally_of(right: 98, wrong: 2, chance: 1).error_bound(1, :p95)
 }
 
+test "later reviews don't hide how unlikely an earlier item was to be seen" {
+  var tally = tally_of(right: 1, wrong: 0, chance: 0.01)
+  tally.add_many(100, :right, 1)
+
+  // These weigh as much as two items at the lowest chance.
+  expect tally.error_bound(1, :p95) == tally_of(right: 2, wrong: 0, chance: 1).error_bound(1, :p95)
+}
+
 test "an audit that agrees doesn't raise the bound" {
   var tally = tally_of(right: each(0, 5, 2000), wrong: each(0, 3), chance: 1)
   before = tally.error_bound(0.05, :p95)
