@@ -1,14 +1,24 @@
 // Runs generated steps on a tuner, keeps a plain log of what happened, and checks the rules in
 // NOTES.md against that log. It uses only what a caller can see.
 import random
-import tuner { Cutoffs, Decision, Errors, Policy, Priority, Report, Share, Ticket, Tuner, Verdict }
+import tuner {
+  Confidence, Conflict, Cutoffs, Decision, Errors, Policy, Priority, Report, Score, Share, Ticket,
+  Tuner, Verdict,
+}
 
 const scores: List<F64> = [-F64.infinity(), -1.0, -0.0, 0.0, 0.25, 0.5, 3.0, F64.infinity()]
 
 data Logged { score: F64, chance: F64, ticket: Ticket?, verdict: Verdict? = none }
 
 // A caller's side of the story. The policies are tiny, so that a short run reaches every rule.
-data Run { tuner: Tuner, log: List<Logged> = [], review_chance: Share, rng: random.Rng }
+// `draws` has the tuner's seed, and `rng` makes the test's own choices.
+data Run {
+  tuner: Tuner,
+  log: List<Logged> = [],
+  review_chance: Share,
+  draws: random.Rng,
+  rng: random.Rng,
+}
 
 fn one_of<T: Copy>(edit rng: random.Rng, choices: [T]) -> T { choices[rng.below(choices.size)] }
 
@@ -23,6 +33,7 @@ fn any_policy(edit rng: random.Rng) -> Policy {
     priority: one_of(edit rng, Priority.all),
     audit_share: one_of(edit rng, audit_shares),
     min_verdicts: rng.between(1, 6),
+    confidence: one_of(edit rng, Confidence.all),
     window: rng.between(30, 120),
     load_window: rng.between(1, 150),
     patience: rng.between(0, 29),
@@ -56,6 +67,7 @@ fn Run.submit(edit self, score: F64) {
     @review_chance
   }
 
+  expect (ticket_of(decision) is not none) == (@draws.below(1_000_000) < chance.units)
   @log.push(Logged { score, chance: float_of(chance), ticket: ticket_of(decision) })
   @forget()
 }
@@ -124,6 +136,140 @@ fn Run.check_region(
   expect errors.bound <= target or (may_exceed and target > 0)
 }
 
+// What the README says of a region with this cutoff. The rest of the model is built on this.
+data Modeled { cutoff: Score?, right: F64, bound: Share }
+
+fn reaches(side: Verdict, cutoff: Score?, score: F64) -> Bool {
+  cutoff is some(edge) and if side is :accept { score >= edge } else { score <= edge }
+}
+
+type Counted = right | wrong | not_yet
+
+// Returns each item that has a ticket, and how it counts for this side.
+fn Run.counted(self, side: Verdict) -> List<(Logged, Counted)> {
+  var counted = List<(Logged, Counted)>(), is_held = false
+  for at, item in @log {
+    if item.ticket is none { continue }
+    if item.verdict is none and not @is_overdue(at) { is_held = true }
+    is_wrong = @is_overdue(at) or (item.verdict is some(given) and given != side)
+    counted.push((item, if is_wrong { :wrong } else if is_held { :not_yet } else { :right }))
+  }
+
+  counted
+}
+
+fn Run.modeled(self, side: Verdict, cutoff: Score?) -> Modeled {
+  var right = 0.0, wrong = 0.0, lowest_chance = float_of(@tuner.policy.audit_share)
+  for (item, counted) in @counted(side) {
+    if not reaches(side, cutoff, item.score) or counted is :not_yet { continue }
+    if counted is :right { right += 1.0 / item.chance } else { wrong += 1.0 / item.chance }
+    lowest_chance = min(lowest_chance, item.chance)
+  }
+
+  z = match @tuner.policy.confidence {
+    :p90 => 1.2816
+    :p95 => 1.6449
+    :p99 => 2.3264
+  }
+
+  errors = wrong * lowest_chance + 0.5
+  most_errors = (z / 2.0 + (errors + z * z / 4.0).sqrt()).powi(2)
+  bound = most_errors / ((right + wrong) * lowest_chance + z * z)
+  units = if cutoff is none { 0 } else { (bound * 1e6).ceil().to_int_clamped(0, 1_000_000) }
+  Modeled { cutoff, right, bound: Share.units(units) }
+}
+
+// Returns the regions that a retune may choose from: the closed one, the one that it had, a
+// narrower one that ends at a ticket's score, or a wider one at the end of a backed step.
+fn Run.choices(self, side: Verdict, before: Score?) -> List<Modeled> {
+  counted = @counted(side)
+  var cutoffs: List<Score?> = [none, before], step_from = before
+  for score in if side is :accept { scores.reversed() } else { scores } {
+    if not counted.any(((item, _)) => item.score == score) { continue }
+    step = counted
+      .filter(
+        ((item, _)) => reaches(side, score, item.score) and not reaches(side, step_from, item.score)
+      )
+      .map(((_, how)) => how)
+    needed = max(@tuner.policy.min_verdicts, step.count(how => how is :not_yet))
+    is_step = step.count(how => how is :right) >= needed
+    if is_step { step_from = score }
+    if is_step or reaches(side, before, score) { cutoffs.push(score) }
+  }
+
+  cutoffs.map(cutoff => @modeled(side, cutoff))
+}
+
+// The load is with all of the review region reviewed. The overshoot is the worse bound over its
+// target, and at least 1.
+data Choice { cutoffs: Cutoffs, right: F64, load: Share, overshoot: F64 }
+
+fn Run.load_at(self, cutoffs: Cutoffs, review_chance: Share) -> Share {
+  latest = @log.last_items(@tuner.policy.load_window)
+  if latest.is_empty() { return review_chance }
+  automatic = latest.count(item => is_automatic(cutoffs, item.score))
+  sent =
+    automatic * @tuner.policy.audit_share.units + (latest.size - automatic) * review_chance.units
+  Share.units(sent.ceil_div(latest.size))
+}
+
+fn overshoot_of(bound: Share, target: Share) -> F64 {
+  if bound <= target { 1.0 } else { float_of(bound) / float_of(target) }
+}
+
+// Returns every pair of regions that don't overlap, except those that open against a target of 0.
+fn Run.pairs(self, before: Cutoffs) -> List<Choice> {
+  rejects = @choices(:reject, before.reject_up_to)
+  var pairs = List<Choice>()
+  for accept in @choices(:accept, before.accept_from) {
+    for reject in rejects {
+      cutoffs = Cutoffs.of(reject.cutoff, accept.cutoff) else continue
+      overshoot = max(
+        overshoot_of(accept.bound, @tuner.policy.accept_error_target),
+        overshoot_of(reject.bound, @tuner.policy.reject_error_target),
+      )
+      if not overshoot.is_finite() { continue }
+      pairs.push(Choice {
+        cutoffs,
+        right: accept.right + reject.right,
+        load: @load_at(cutoffs, 1),
+        overshoot,
+      })
+    }
+  }
+
+  pairs
+}
+
+// Tries every pair of cutoffs, and expects that none would have been a better answer.
+fn Run.check_choice(self, before: Cutoffs, report: Report) {
+  capacity = @tuner.policy.capacity
+  expect report.accept_errors.bound == @modeled(:accept, report.cutoffs.accept_from).bound
+  expect report.reject_errors.bound == @modeled(:reject, report.cutoffs.reject_up_to).bound
+
+  pairs = @pairs(before)
+  chosen =
+    pairs.first_where(pair => pair.cutoffs == report.cutoffs) else panic("it wasn't a choice")
+  on_target = pairs.filter(pair => pair.overshoot == 1.0)
+  needed = on_target.map(pair => pair.load).min() else panic("closed regions are on target")
+  expect report.conflict
+    == if needed > capacity { Conflict { needed, available: capacity } } else { none }
+
+  if needed <= capacity or @tuner.policy.priority is :error_targets {
+    rivals = on_target.filter(pair => pair.load <= max(needed, capacity))
+    expect rivals.has(chosen) and rivals.all(pair => pair.right <= chosen.right + 1e-6)
+    expect report.review_chance == 1
+    return
+  }
+
+  // Capacity comes first. The tuner stretches a target in millionths, so a smaller gain is a tie.
+  expect pairs.all(pair => max(pair.load, capacity) >= chosen.load)
+  rivals = pairs.filter(pair => pair.load <= max(chosen.load, capacity))
+  expect rivals.all(pair => pair.overshoot >= chosen.overshoot - 1e-6)
+  expect report.review_chance == 1
+    or @load_at(report.cutoffs, Share.units(report.review_chance.units + 1)) > capacity
+}
+
 fn Run.check(edit self, before: Cutoffs, report: Report) {
   policy = @tuner.policy
   @review_chance = report.review_chance
@@ -158,9 +304,9 @@ fn Run.check(edit self, before: Cutoffs, report: Report) {
 }
 
 test "the rules hold through any run of scores, verdicts and policies" (seed: Int) {
-  var rng = random.new(seed), started = Tuner.new(any_policy(edit rng), seed)
+  var rng = random.stream(seed, 1), started = Tuner.new(any_policy(edit rng), seed)
   review_chance = started.retune().review_chance
-  var run = Run { tuner: started, review_chance, rng }
+  var run = Run { tuner: started, review_chance, draws: random.new(seed), rng }
   for _ in 0..30 {
     // Some rounds' tickets are answered at once, and others late, twice or never.
     diligence = one_of(edit run.rng, [1.0, 1.0, 1.0, 0.9, 0.0])
@@ -179,5 +325,6 @@ test "the rules hold through any run of scores, verdicts and policies" (seed: In
 
     run.forget()
     run.check(before, report)
+    run.check_choice(before, report)
   }
 }
