@@ -62,6 +62,22 @@ test "a side isn't stretched if the other's step makes room anyway" {
   }
 
   expect stretched_pair(options, one_percent, 230).edges() == (0.3, 0.9)
+
+  mirrored = Options {
+    ..stretchable(),
+    accept: side_of([(0.9, 0.01, 100.0, 100), (0.7, 0.04, 140.0, 150)]),
+  }
+
+  expect stretched_pair(mirrored, one_percent, 230).edges() == (0.1, 0.7)
+}
+
+test "if stretching either side would do, acceptance is the one that's spared" {
+  options = Options {
+    ..stretchable(),
+    reject: side_of([(0.1, 0.01, 100.0, 100), (0.2, 0.02, 107.0, 110)]),
+  }
+
+  expect stretched_pair(options, one_percent, 210).edges() == (0.2, 0.9)
 }
 
 test "the smallest target can be stretched, but a target of 0 can't" {

@@ -10,6 +10,11 @@ test "the defaults make a workable policy" {
   expect usual.error_target(:accept) == 0.01 and usual.error_target(:reject) == 0.02
 }
 
+test "the defaults are the ones that the README gives" {
+  expect usual.audit_share == 0.05 and usual.min_verdicts == 30 and usual.confidence is :p95
+  expect usual.window == 100_000 and usual.load_window == 2000 and usual.patience == 10_000
+}
+
 test "audits are required, and have to fit the capacity" {
   expect Policy { ..usual, audit_share: 0 }.problem() == :no_audits
   expect Policy { ..usual, audit_share: 0.2 }.problem() is none
