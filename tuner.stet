@@ -9,7 +9,7 @@ pub module
 import bytes { Bytes }
 import random
 import ./tuning/cutoffs
-import ./tuning/history { History }
+import ./tuning/history { History, Item, latest }
 import ./tuning/plan
 import ./tuning/policy as policies
 
@@ -58,6 +58,14 @@ pub Tuner is Bytes
 
 // Both automatic regions start closed. The seed determines which items are audited.
 pub fn Tuner.new(policy: Policy, seed: i128) -> Tuner fails PolicyError {
+  claim fails == (policy.problem() is not none)
+  claim if succeeds {
+    result.policy == policy
+      and result.cutoffs == Cutoffs.closed()
+      and result.history.submitted() == 0
+      and identical(result.rng, random.new(seed))
+  }
+
   if policy.problem() is some(problem) { fail problem }
   var tuner = Tuner {
     policy,
@@ -75,13 +83,44 @@ pub fn Tuner.new(policy: Policy, seed: i128) -> Tuner fails PolicyError {
 pub fn Tuner.submit(edit self, score: F64) -> Decision fails NanScore {
   claim fails == score.is_nan()
   claim if fails { identical(self, old self) }
-  claim identical(@cutoffs, old @cutoffs)
+  claim identical(self, Tuner { ..old self, history: @history, rng: @rng })
   claim if succeeds {
     match result {
       :automatic(verdict) | :audit(verdict, _) => @cutoffs.region(score) == :automatic(verdict)
       :review(_) => @cutoffs.region(score) is :review
       :deferred => @cutoffs.region(score) is :review and @policy.priority is :capacity
     }
+  }
+
+  // The item is sent on a fresh draw, with its region's chance. It's stored with that same chance
+  // and no verdict, and the earlier items stay as they were until they leave the window.
+  claim if succeeds {
+    draw = next_draw(old @rng)
+    drawn_with: Chance = if result is :automatic(_) | :audit(_, _) {
+      @policy.audit_share
+    } else {
+      @review_chance
+    }
+
+    has_ticket = result is :audit(_, _) | :review(_)
+    item = Item {
+      score,
+      chance: drawn_with,
+      review: if has_ticket { :waiting } else { :not_asked },
+    }
+
+    has_ticket == (draw.0 < drawn_with.units)
+      and identical(@rng, draw.1)
+      and identical(
+        @history.items.items(),
+        latest((old @history.items).items() + [item], @policy.window),
+      )
+  }
+
+  // Its ticket is one that was never issued before, and no other item's ticket changes.
+  claim if succeeds { @history.submitted() == (old @history).submitted() + 1 }
+  claim if succeeds and result is :audit(_, ticket) | :review(ticket) {
+    Int(ticket) == (old @history).submitted()
   }
 
   if score.is_nan() { fail NanScore {} }
@@ -96,8 +135,34 @@ pub fn Tuner.submit(edit self, score: F64) -> Decision fails NanScore {
   }
 }
 
+// Returns a generator's next number below a million, and the generator that's left. Only the claim
+// on `submit` uses it.
+fn next_draw(rng: random.Rng) -> (Int, random.Rng) {
+  var after = copy rng
+  draw = after.below(1_000_000)
+  (draw, after)
+}
+
 // Records what a reviewer said the item deserves, in place of any earlier verdict on that ticket.
 pub fn Tuner.record(edit self, ticket: Ticket, verdict: Verdict) fails TicketError {
+  spec before = old @history
+
+  // Just the tickets that were issued and are still in the window can be answered.
+  claim succeeds == (before.item(ticket) is some(item) and item.review is not :not_asked)
+  claim if fails { identical(self, old self) }
+
+  // A verdict changes its own item and nothing else.
+  claim if succeeds and before.item(ticket) is some(item) {
+    identical(@history.item(ticket), Item { ..item, review: :answered(verdict) })
+  }
+
+  claim every other: Ticket {
+    other == ticket or identical(@history.item(other), before.item(other))
+  }
+
+  claim @history.items.size == before.items.size and @history.submitted() == before.submitted()
+  claim identical(self, Tuner { ..old self, history: @history })
+
   @history.answer(ticket, verdict)
 }
 
@@ -105,7 +170,7 @@ pub fn Tuner.record(edit self, ticket: Ticket, verdict: Verdict) fails TicketErr
 pub fn Tuner.retune(edit self) -> Report {
   claim identical(@cutoffs, result.cutoffs) and @review_chance == result.review_chance
   claim result.keeps_priority(@policy)
-  claim identical(@history, old @history) and @policy == old @policy
+  claim identical(self, Tuner { ..old self, cutoffs: @cutoffs, review_chance: @review_chance })
   claim plan.is_backed_move(old @cutoffs, @cutoffs, @history.items.items(), @policy.min_verdicts)
 
   report = plan.plan(@history.items, @cutoffs, @policy)
@@ -119,7 +184,16 @@ pub fn Tuner.set_policy(edit self, policy: Policy) -> Report fails PolicyError {
   claim fails == (policy.problem() is not none)
   claim if fails { identical(self, old self) } else { @policy == policy }
   claim if succeeds {
-    identical(@cutoffs, result.cutoffs) and result.keeps_priority(policy)
+    identical(@cutoffs, result.cutoffs)
+      and @review_chance == result.review_chance
+      and result.keeps_priority(policy)
+  }
+
+  // A smaller window drops the oldest items. The others, their tickets and the draws are kept.
+  claim if succeeds {
+    identical(@history.items.items(), latest((old @history.items).items(), policy.window))
+      and @history.submitted() == (old @history).submitted()
+      and identical(@rng, old @rng)
   }
 
   claim if succeeds {

@@ -33,6 +33,19 @@ pub History is Bytes
 
 pub fn History.new() -> History { History { items: Deque(), forgotten: 0 } }
 
+// The item that a ticket names, if it has been submitted and is still in the window.
+pub spec fn History.item(self, ticket: Ticket) -> Item? {
+  @items.items().get(Int(ticket) - @forgotten)
+}
+
+// How many items have ever been submitted, which is also the next item's ticket.
+pub spec fn History.submitted(self) -> Int { @forgotten + @items.size }
+
+// The last `count` items, or all of them if there are fewer.
+pub spec fn latest(items: [Item], count: Int) -> [Item] {
+  items[(items.size - count).clamp(0, items.size)..]
+}
+
 // Returns the item's ticket, which can only be answered if the item was sent to a reviewer.
 pub fn History.add(edit self, score: Score, chance: Chance, is_sent: Bool) -> Ticket {
   // An item starts without a verdict.
@@ -42,6 +55,7 @@ pub fn History.add(edit self, score: Score, chance: Chance, is_sent: Bool) -> Ti
     and item.score == score
     and item.chance == chance
     and item.review == if is_sent { :waiting } else { :not_asked }
+  claim Int(result) == (old self).submitted() and @forgotten == old @forgotten
 
   ticket = Ticket(@forgotten + @items.size)
   @items.push_back(Item { score, chance, review: if is_sent { :waiting } else { :not_asked } })
@@ -49,7 +63,14 @@ pub fn History.add(edit self, score: Score, chance: Chance, is_sent: Bool) -> Ti
 }
 
 pub fn History.keep_latest(edit self, count: Size) {
+  claim identical(@items.items(), latest((old @items).items(), count))
+  claim @submitted() == (old self).submitted()
+
   while @items.size > count {
+    invariant @submitted() == (old self).submitted() and @forgotten >= old @forgotten
+    invariant @items.size >= min(count, old @items.size)
+    invariant identical(@items.items(), (old @items).items()[@forgotten - old @forgotten..])
+
     @items.pop_front()
     @forgotten += 1
   }
