@@ -10,6 +10,8 @@ pub data Observation { score: Score, chance: Chance, finding: Finding }
 
 // Returns what each item that was sent to a reviewer says of giving it this side's verdict.
 pub fn observe(items: Deque<Item>, side: Verdict, patience: Size) -> List<Observation> {
+  claim identical(result, evidence_in(items.items(), side, patience))
+
   // No range of scores is credited with more right decisions than reviewers have confirmed there.
   claim every from: Score? {
     every to: Score? {
@@ -22,10 +24,20 @@ pub fn observe(items: Deque<Item>, side: Verdict, patience: Size) -> List<Observ
   // Reviewers may be slowest on the items that are wrong, so the verdicts that come back first are
   // no fair sample. One that agrees is held until every earlier ticket is answered or overdue.
   var first_held = first_in_time
-  while first_held < items.size and items[first_held].review is not :waiting { first_held += 1 }
+  while first_held < items.size and items[first_held].review is not :waiting {
+    invariant every at in first_in_time..first_held { items[at].review is not :waiting }
+
+    first_held += 1
+  }
 
   var observations = List<Observation>()
   for at, item in items {
+    invariant identical(
+      observations,
+      range_list(0, at)
+        .map(i => observation_at(items.items(), i, side, patience))
+        .filter(seen => seen.finding is not :unseen),
+    )
     invariant every from: Score? {
       every to: Score? {
         right_between(side, from, to, observations)
@@ -35,6 +47,12 @@ pub fn observe(items: Deque<Item>, side: Verdict, patience: Size) -> List<Observ
 
     finding =
       finding_of(item.review, side, is_overdue: at < first_in_time, is_held: at >= first_held)
+    prove identical(observation_at(items.items(), at, side, patience), Observation {
+      score: item.score,
+      chance: item.chance,
+      finding,
+    })
+
     if finding is not :unseen {
       observations.push(Observation { score: item.score, chance: item.chance, finding })
     }
@@ -44,8 +62,15 @@ pub fn observe(items: Deque<Item>, side: Verdict, patience: Size) -> List<Observ
 }
 
 pub fn count_overdue(items: Deque<Item>, patience: Size) -> Size {
+  claim result == range_list(0, items.size).count(at => is_overdue_at(items.items(), at, patience))
+
   var overdue = 0
-  for at in 0..first_still_in_time(items, patience) { overdue += Int(items[at].review is :waiting) }
+  for at in 0..first_still_in_time(items, patience) {
+    invariant overdue == range_list(0, at).count(i => is_overdue_at(items.items(), i, patience))
+
+    overdue += Int(items[at].review is :waiting)
+  }
+
   overdue
 }
 
@@ -63,6 +88,38 @@ fn finding_of(review: Review, side: Verdict, is_overdue: Bool, is_held: Bool) ->
     :answered(verdict) if verdict != side => :wrong
     :answered(_) => if is_held { :pending } else { :right }
   }
+}
+
+// The README's rules on missing verdicts. Each item that was sent to a reviewer appears once.
+pub spec fn evidence_in(items: [Item], side: Verdict, patience: Int) -> [Observation] {
+  range_list(0, items.size)
+    .map(at => observation_at(items, at, side, patience))
+    .filter(seen => seen.finding is not :unseen)
+}
+
+spec fn observation_at(items: [Item], at: Int, side: Verdict, patience: Int) -> Observation {
+  require 0 <= at < items.size
+
+  item = items[at]
+  finding: Finding = if item.review is :not_asked {
+    :unseen
+  } else if is_overdue_at(items, at, patience)
+      or (item.review is :answered(given) and given != side) {
+    :wrong
+  } else if any earlier in 0..at + 1 {
+    items[earlier].review is :waiting and not is_overdue_at(items, earlier, patience)
+  } {
+    :pending
+  } else {
+    :right
+  }
+
+  Observation { score: item.score, chance: item.chance, finding }
+}
+
+// Whether this item has no answer yet, though `patience` more have come after it.
+pub spec fn is_overdue_at(items: [Item], at: Int, patience: Int) -> Bool {
+  items.get(at)?.review == :waiting and items.size - 1 - at >= patience
 }
 
 // How many items got this side's verdict, among the scores that moving its cutoff would add.
