@@ -1,0 +1,42 @@
+// Retunes on a full window of a million items with distinct scores, which no test can afford.
+import random
+import tuner { Policy, Tuner, Verdict }
+
+const window = 1_000_000
+
+// Good items score around 1, and bad ones around 0. Every ticket is answered at once.
+fn fill(edit moderator: Tuner, edit rng: random.Rng) {
+  for _ in 0..window {
+    (truth, mean) = if rng.chance(0.5) { (Verdict.accept, 1.0) } else { (Verdict.reject, 0.0) }
+    if moderator.submit(mean + 0.3 * rng.normal()) is :audit(_, ticket) | :review(ticket) {
+      moderator.record(ticket, truth)
+    }
+  }
+}
+
+fn main() -> u8 {
+  policy = Policy {
+    accept_error_target: 0.01,
+    reject_error_target: 0.01,
+    capacity: 1,
+    priority: :error_targets,
+    window,
+  }
+
+  var moderator = Tuner.new(policy, seed: 1), rng = random.new(2)
+
+  // The first window is all reviewed, and the second is mostly audits.
+  for _ in 0..2 {
+    fill(edit moderator, edit rng)
+    started = Clock.monotonic()
+    report = moderator.retune()
+    accept_from = report.cutoffs.accept_from else F64.infinity()
+    reject_up_to = report.cutoffs.reject_up_to else -F64.infinity()
+    Console.print("{reject_up_to} to {accept_from}, in {Clock.monotonic() - started}")
+
+    // By the normal distribution, the true errors reach 1% at 0.718 and at 0.282.
+    if not (0.718 <= accept_from <= 0.8 and 0.2 <= reject_up_to <= 0.282) { return 1 }
+  }
+
+  0
+}
