@@ -3,7 +3,7 @@
 import ./cutoffs { Score, Verdict, covers, widens }
 import ./evidence { Observation, right_between }
 import ./policy { Count }
-import ./tally { Tally }
+import ./tally { Tally, tallied }
 
 // The tally is of all the observations that the region would hold.
 pub data Candidate { cutoff: Score?, tally: Tally }
@@ -21,63 +21,81 @@ pub fn candidates_for(
       or right_between(side, current, candidate.cutoff, observations) >= min_verdicts
   }
 
-  inside = outward(side, observations.filter(seen => covers(side, current, seen.score)))
+  claim every candidate in result {
+    identical(candidate.tally, tally_within(side, candidate.cutoff, in_order(side, observations)))
+  }
+
+  ordered = outward(side, observations)
+  edge = ordered.partition_point(seen => covers(side, current, seen.score))
+  prove holds_first(side, current, ordered, edge)
+  proof tally_of_first(side, none, ordered, 0)
   var candidates: List<Candidate> = [Candidate { cutoff: none, tally: Tally {} }], tally = Tally {}
 
   // A region may narrow to any score, or stay as it is.
-  for at, seen in inside {
+  for at in 0..edge {
+    invariant identical(tally, tallied(ordered[..at]))
     invariant every candidate in candidates { not widens(side, current, candidate.cutoff) }
+    invariant every candidate in candidates {
+      identical(candidate.tally, tally_within(side, candidate.cutoff, ordered))
+    }
 
+    seen = ordered[at]
     tally.add(seen)
-    if ends_tie(inside, at) and seen.score != current {
+    if ends_tie(ordered, at) and seen.score != current {
+      proof tally_of_first(side, seen.score, ordered, at + 1)
       candidates.push(Candidate { cutoff: seen.score, tally })
     }
   }
 
+  proof tally_of_first(side, current, ordered, edge)
   if current is not none { candidates.push(Candidate { cutoff: current, tally }) }
-  candidates + widenings(side, current, observations, tally, min_verdicts)
+  candidates + widenings(side, current, ordered, edge, tally, min_verdicts)
 }
 
 // A region widens in steps. Each needs enough agreeing verdicts among its own scores, so that a
 // long record further in can't carry the region into scores that nobody has looked at. For the same
 // reason, those verdicts have to be as many as the step's tickets that are still pending.
+//
+// The region holds the observations before `edge` now, and `inside` is their tally.
 fn widenings(
   side: Verdict,
   current: Score?,
-  observations: [Observation],
+  ordered: [Observation],
+  edge: Size,
   inside: Tally,
   min_verdicts: Count,
 ) -> List<Candidate> {
+  proved require is_outward(side, ordered) and holds_first(side, current, ordered, edge)
+  proved require identical(inside, tallied(ordered[..edge]))
+
   claim every step in result {
-    right_between(side, current, step.cutoff, observations) >= min_verdicts
+    right_between(side, current, step.cutoff, ordered) >= min_verdicts
   }
 
-  outside = outward(side, observations.filter(seen => not covers(side, current, seen.score)))
+  claim every step in result {
+    identical(step.tally, tally_within(side, step.cutoff, ordered))
+  }
+
   var steps = List<Candidate>(), tally = inside, agreeing = 0, pending = 0
-  for at, seen in outside {
-    invariant agreeing <= outside[..at].count(passed => passed.finding is :right)
+  for at in edge..ordered.size {
+    invariant identical(tally, tallied(ordered[..at]))
+    invariant agreeing <= ordered[edge..at].count(passed => passed.finding is :right)
     invariant every step in steps {
-      right_between(side, current, step.cutoff, observations) >= min_verdicts
+      right_between(side, current, step.cutoff, ordered) >= min_verdicts
     }
 
+    invariant every step in steps {
+      identical(step.tally, tally_within(side, step.cutoff, ordered))
+    }
+
+    seen = ordered[at]
     tally.add(seen)
     if seen.finding is :right { agreeing += 1 }
     if seen.finding is :pending { pending += 1 }
-    if ends_tie(outside, at) and agreeing >= max(min_verdicts, pending) {
-      // The new cutoff covers every observation so far, since they're in order.
-      prove every passed in outside[..at + 1] {
-        covers(side, seen.score, passed.score) and not covers(side, current, passed.score)
-      }
-
-      proof count_same(
-        outside[..at + 1],
-        passed => passed.finding is :right,
-        passed => passed.finding is :right
-          and covers(side, seen.score, passed.score)
-          and not covers(side, current, passed.score),
-      )
-      prove right_between(side, current, seen.score, outside)
-        == right_between(side, current, seen.score, observations)
+    if ends_tie(ordered, at) and agreeing >= max(min_verdicts, pending) {
+      prove holds_first(side, seen.score, ordered, at + 1)
+      proof tally_of_first(side, seen.score, ordered, at + 1)
+      proof count_between(side, current, seen.score, ordered, edge, at + 1)
       steps.push(Candidate { cutoff: seen.score, tally })
       (agreeing, pending) = (0, 0)
     }
@@ -88,6 +106,9 @@ fn widenings(
 
 // Sorts observations in the order that this side's region would reach them as it widened.
 fn outward(side: Verdict, observations: [Observation]) -> List<Observation> {
+  claim identical(result, in_order(side, observations)) and is_outward(side, result)
+  claim is_permutation(result, observations)
+
   match side {
     :accept => observations.sorted_by(seen => -seen.score)
     :reject => observations.sorted_by(seen => seen.score)
@@ -97,4 +118,59 @@ fn outward(side: Verdict, observations: [Observation]) -> List<Observation> {
 // A cutoff takes in all of a run of equal scores, so it has to be judged on all of them.
 fn ends_tie(ordered: [Observation], at: Size) -> Bool {
   at + 1 == ordered.size or ordered[at + 1].score != ordered[at].score
+}
+
+// The tally of just the observations that a region with this cutoff would hold.
+pub spec fn tally_within(side: Verdict, cutoff: Score?, observations: [Observation]) -> Tally {
+  tallied(observations.filter(seen => covers(side, cutoff, seen.score)))
+}
+
+// A sum of floats depends on its order, so a claim about a tally has to name that.
+pub spec fn in_order(side: Verdict, observations: [Observation]) -> [Observation] {
+  match side {
+    :accept => observations.sorted_by(seen => -seen.score)
+    :reject => observations.sorted_by(seen => seen.score)
+  }
+}
+
+spec fn is_outward(side: Verdict, ordered: [Observation]) -> Bool {
+  every j in 0..ordered.size {
+    every i in 0..j { covers(side, ordered[j].score, ordered[i].score) }
+  }
+}
+
+// Whether a region with this cutoff would hold the first `count` observations, and no others.
+spec fn holds_first(side: Verdict, cutoff: Score?, ordered: [Observation], count: Int) -> Bool {
+  0 <= count <= ordered.size
+    and every at, seen in ordered { covers(side, cutoff, seen.score) == (at < count) }
+}
+
+proof fn tally_of_first(side: Verdict, cutoff: Score?, ordered: [Observation], count: Int) {
+  require holds_first(side, cutoff, ordered, count)
+
+  claim identical(tally_within(side, cutoff, ordered), tallied(ordered[..count]))
+
+  filter_all(ordered[..count], seen => covers(side, cutoff, seen.score))
+  filter_none(ordered[count..], seen => covers(side, cutoff, seen.score))
+  filter_join(ordered[..count], ordered[count..], seen => covers(side, cutoff, seen.score))
+}
+
+proof fn count_between(
+  side: Verdict,
+  from: Score?,
+  to: Score?,
+  ordered: [Observation],
+  start: Int,
+  end: Int,
+) {
+  require holds_first(side, from, ordered, start), holds_first(side, to, ordered, end), start <= end
+
+  claim right_between(side, from, to, ordered)
+    == ordered[start..end].count(seen => seen.finding is :right)
+
+  prove right_between(side, from, to, ordered[..start]) == 0
+  prove right_between(side, from, to, ordered[end..]) == 0
+  prove right_between(side, from, to, ordered[start..end])
+    == ordered[start..end].count(seen => seen.finding is :right)
+  prove identical(ordered, ordered[..start] + ordered[start..end] + ordered[end..])
 }

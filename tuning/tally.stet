@@ -11,6 +11,7 @@ pub data Tally { right_weight: F64 = 0.0, wrong_weight: F64 = 0.0, heaviest: F64
 pub fn Tally.add(edit self, observation: Observation) {
   // An item that wasn't found right is never credited as right.
   claim if observation.finding is not :right { identical(@right_weight, old @right_weight) }
+  claim identical(self, (old self).counting(observation))
 
   weight = weight_of(observation.chance)
   match observation.finding {
@@ -20,6 +21,38 @@ pub fn Tally.add(edit self, observation: Observation) {
   }
 
   @heaviest = max(@heaviest, weight)
+}
+
+// The tally of some observations, each counted once. Their order only affects the rounding.
+pub spec fn tallied(observations: [Observation]) -> Tally {
+  last = observations.last() else return Tally {}
+  tallied(observations[..observations.size - 1]).counting(last)
+}
+
+spec fn Tally.counting(self, seen: Observation) -> Tally {
+  if seen.finding is :pending | :unseen { return self }
+  weight = 1_000_000.0 / F64(seen.chance.units)
+  Tally {
+    right_weight: if seen.finding is :right { @right_weight + weight } else { @right_weight },
+    wrong_weight: if seen.finding is :wrong { @wrong_weight + weight } else { @wrong_weight },
+    heaviest: max(@heaviest, weight),
+  }
+}
+
+// No run of likely items can make a tally forget an unlikely one.
+pub proof fn heaviest_is_remembered(observations: [Observation]) {
+  claim tallied(observations).heaviest >= 0.0
+  claim every seen in observations {
+    seen.finding is :pending | :unseen
+      or tallied(observations).heaviest >= 1_000_000.0 / F64(seen.chance.units)
+  }
+}
+
+// Items that no reviewer has confirmed add nothing to the weight of right decisions.
+pub proof fn no_credit_without_verdicts(observations: [Observation]) {
+  require every seen in observations { seen.finding is not :right }
+
+  claim tallied(observations).right_weight == 0.0
 }
 
 // Returns the best guess at the error rate, or none if there's no evidence.
