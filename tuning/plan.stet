@@ -1,10 +1,11 @@
 // Works out the cutoffs that the history and the policy call for.
 
-import ./candidates { candidates_for }
+import ./candidates { candidates_for, in_order, tally_within }
 import ./choice { Limits, Option, Options, Pair, best_pair, starts_closed, stretched_pair }
 import ./cutoffs { Cutoffs, Score, Verdict, covers, widens }
-import ./evidence { count_overdue, observe, verdicts_between }
+import ./evidence { count_overdue, evidence_in, is_overdue_at, observe, verdicts_between }
 import ./history { Chance, Item }
+import ./tally { Tally }
 import ./load { Traffic, automatic_needed }
 import ./policy { Policy, Share }
 
@@ -46,6 +47,52 @@ pub spec fn Report.keeps_priority(self, policy: Policy) -> Bool {
   }
 }
 
+// The numbers that `keeps_priority` compares are those of these items, under this policy.
+pub spec fn describes(report: Report, items: [Item], policy: Policy) -> Bool {
+  Report { cutoffs, accept_errors, reject_errors, review_chance, load, overdue, .. } = report
+  identical(accept_errors, errors_at(:accept, cutoffs.accept_from, items, policy))
+    and identical(reject_errors, errors_at(:reject, cutoffs.reject_up_to, items, policy))
+    and load.units
+      == load_at(cutoffs.reject_up_to, cutoffs.accept_from, review_chance, items, policy)
+    and overdue == range_list(0, items.size).count(at => is_overdue_at(items, at, policy.patience))
+}
+
+// The formulas for the rate and the bound are the code's own, so only tests check those. A tuner's
+// audit share is never 0.
+spec fn errors_at(side: Verdict, cutoff: Score?, items: [Item], policy: Policy) -> Errors {
+  tally = tally_at(side, cutoff, items, policy)
+  Errors {
+    rate: tally.error_rate(),
+    bound: if cutoff is none or policy.audit_share == 0 {
+      0
+    } else {
+      tally.error_bound(policy.audit_share, policy.confidence)
+    },
+  }
+}
+
+spec fn tally_at(side: Verdict, cutoff: Score?, items: [Item], policy: Policy) -> Tally {
+  tally_within(side, cutoff, in_order(side, evidence_in(items, side, policy.patience)))
+}
+
+// The mean chance of a ticket among the latest items, in millionths and rounded up.
+spec fn load_at(
+  reject_up_to: Score?,
+  accept_from: Score?,
+  review_chance: Share,
+  items: [Item],
+  policy: Policy,
+) -> Int {
+  recent = history.latest(items, policy.load_window)
+  if recent.size == 0 { return review_chance.units }
+  automatic = recent.count(
+    item => covers(:accept, accept_from, item.score) or covers(:reject, reject_up_to, item.score)
+  )
+  (automatic * policy.audit_share.units + (recent.size - automatic) * review_chance.units).ceil_div(
+    recent.size
+  )
+}
+
 pub spec fn is_backed_move(from: Cutoffs, to: Cutoffs, items: [Item], min_verdicts: Int) -> Bool {
   is_backed(:accept, from.accept_from, to.accept_from, items, min_verdicts)
     and is_backed(:reject, from.reject_up_to, to.reject_up_to, items, min_verdicts)
@@ -66,6 +113,7 @@ pub fn plan(items: Deque<Item>, current: Cutoffs, policy: Policy) -> Report {
   require policy.problem() is none
 
   claim result.keeps_priority(policy)
+  claim describes(result, items.items(), policy)
   claim is_backed_move(current, result.cutoffs, items.items(), policy.min_verdicts)
 
   latest = latest_scores(items, policy.load_window).sorted()
@@ -93,6 +141,7 @@ pub fn plan(items: Deque<Item>, current: Cutoffs, policy: Policy) -> Report {
     1
   }
 
+  proof load_is_exact(cutoffs, review_chance, items.items(), latest, policy)
   Report {
     cutoffs,
     accept_errors: errors_of(pair.accept),
@@ -110,6 +159,8 @@ fn conflict_of(on_target: Traffic, policy: Policy) -> Conflict? {
 }
 
 fn latest_scores(items: Deque<Item>, count: Size) -> List<Score> {
+  claim identical(result, history.latest(items.items(), count).map(item => item.score))
+
   first = max(items.size - count, 0)
   List.filled_by(items.size - first, at => items[first + at].score)
 }
@@ -125,6 +176,10 @@ fn options_for(
   claim starts_closed(result)
   claim every option in result {
     is_backed(side, current, option.cutoff, items.items(), policy.min_verdicts)
+  }
+
+  claim every option in result {
+    identical(errors_of(option), errors_at(side, option.cutoff, items.items(), policy))
   }
 
   observations = observe(items, side, policy.patience)
@@ -156,4 +211,31 @@ fn cutoffs_of(pair: Pair) -> Cutoffs {
 
 fn errors_of(option: Option) -> Errors {
   Errors { rate: option.error_rate, bound: option.error_bound }
+}
+
+spec fn are_latest(scores: [Score], items: [Item], policy: Policy) -> Bool {
+  is_permutation(scores, history.latest(items, policy.load_window).map(item => item.score))
+}
+
+proof fn load_is_exact(
+  cutoffs: Cutoffs,
+  review_chance: Share,
+  items: [Item],
+  scores: List<Score>,
+  policy: Policy,
+) {
+  require are_latest(scores, items, policy)
+
+  claim if Traffic.of(scores, cutoffs).load(policy.audit_share, review_chance) returns load {
+    load.units == load_at(cutoffs.reject_up_to, cutoffs.accept_from, review_chance, items, policy)
+  }
+
+  recent = history.latest(items, policy.load_window)
+  prove scores.size == recent.size
+  prove scores.count(score => cutoffs.region(score) is :review)
+    == recent.count(item => cutoffs.region(item.score) is :review)
+  prove recent.count(item => cutoffs.region(item.score) is :review) + recent.count(
+    item => covers(:accept, cutoffs.accept_from, item.score)
+      or covers(:reject, cutoffs.reject_up_to, item.score)
+  ) == recent.size
 }
