@@ -170,6 +170,10 @@ pub fn Tuner.record(edit self, ticket: Ticket, verdict: Verdict) fails TicketErr
 pub fn Tuner.retune(edit self) -> Report {
   claim identical(@cutoffs, result.cutoffs) and @review_chance == result.review_chance
   claim result.keeps_priority(@policy) and plan.describes(result, @history.items.items(), @policy)
+  claim if result.conflict is some(conflict) {
+    plan.is_real(conflict, old @cutoffs, @history.items, @policy)
+  }
+
   claim identical(self, Tuner { ..old self, cutoffs: @cutoffs, review_chance: @review_chance })
   claim plan.is_backed_move(old @cutoffs, @cutoffs, @history.items.items(), @policy.min_verdicts)
 
@@ -188,6 +192,10 @@ pub fn Tuner.set_policy(edit self, policy: Policy) -> Report fails PolicyError {
       and @review_chance == result.review_chance
       and result.keeps_priority(policy)
       and plan.describes(result, @history.items.items(), policy)
+  }
+
+  claim if succeeds and result.conflict is some(conflict) {
+    plan.is_real(conflict, old @cutoffs, @history.items, policy)
   }
 
   // A smaller window drops the oldest items. The others, their tickets and the draws are kept.

@@ -25,6 +25,10 @@ pub fn candidates_for(
     identical(candidate.tally, tally_within(side, candidate.cutoff, in_order(side, observations)))
   }
 
+  // A region can always stay as it is, and each candidate holds all that the earlier ones do.
+  claim any candidate in result { identical(candidate.cutoff, current) }
+  claim are_nested(side, result)
+
   ordered = outward(side, observations)
   edge = ordered.partition_point(seen => covers(side, current, seen.score))
   prove holds_first(side, current, ordered, edge)
@@ -35,6 +39,11 @@ pub fn candidates_for(
   for at in 0..edge {
     invariant identical(tally, tallied(ordered[..at]))
     invariant every candidate in candidates { not widens(side, current, candidate.cutoff) }
+    invariant are_nested(side, candidates)
+    invariant every candidate in candidates {
+      at == ordered.size or not widens(side, ordered[at].score, candidate.cutoff)
+    }
+
     invariant every candidate in candidates {
       identical(candidate.tally, tally_within(side, candidate.cutoff, ordered))
     }
@@ -76,8 +85,15 @@ fn widenings(
     identical(step.tally, tally_within(side, step.cutoff, ordered))
   }
 
+  claim are_nested(side, result) and every step in result { widens(side, current, step.cutoff) }
+
   var steps = List<Candidate>(), tally = inside, agreeing = 0, pending = 0
   for at in edge..ordered.size {
+    invariant are_nested(side, steps) and every step in steps { widens(side, current, step.cutoff) }
+    invariant every step in steps {
+      at == ordered.size or not widens(side, ordered[at].score, step.cutoff)
+    }
+
     invariant identical(tally, tallied(ordered[..at]))
     invariant agreeing <= ordered[edge..at].count(passed => passed.finding is :right)
     invariant every step in steps {
@@ -130,6 +146,12 @@ pub spec fn in_order(side: Verdict, observations: [Observation]) -> [Observation
   match side {
     :accept => observations.sorted_by(seen => -seen.score)
     :reject => observations.sorted_by(seen => seen.score)
+  }
+}
+
+pub spec fn are_nested(side: Verdict, candidates: [Candidate]) -> Bool {
+  every j in 0..candidates.size {
+    every i in 0..j { not widens(side, candidates[j].cutoff, candidates[i].cutoff) }
   }
 }
 

@@ -1,6 +1,6 @@
 // Chooses one option for each automatic region.
 
-import ./cutoffs { Score, are_apart }
+import ./cutoffs { Score, Verdict, are_apart, widens }
 import ./policy { Share, whole }
 
 // A cutoff that a region could take, and how it would do. `covered` is how many of the latest items
@@ -32,14 +32,33 @@ pub fn best_pair(options: Options, limits: Limits, needed: Size) -> Pair {
     and result.reject.error_bound.units <= limits.reject
   claim result.is_from(options)
 
+  // No pair within the limits comes nearer to covering the needed items.
+  claim if options.are_in_order() {
+    every accept in options.accept { is_no_better(accept, options.reject, limits, needed, result) }
+  }
+
   var best = Pair { accept: options.accept[0], reject: options.reject[0] }
   var widest = options.reject.size - 1
-  for accept in options.accept {
+  for at, accept in options.accept {
+    invariant if options.are_in_order() {
+      every earlier in options.accept[..at] {
+        is_no_better(earlier, options.reject, limits, needed, best)
+      }
+    }
+
+    invariant if options.are_in_order() {
+      every later in at..options.accept.size {
+        are_ruled_out(options.reject, widest, options.accept[later], limits)
+      }
+    }
+
     if accept.error_bound.units > limits.accept { continue }
 
     // As acceptance widens, rejection can only give way.
     while options.reject[widest].error_bound.units > limits.reject
         or not are_apart(options.reject[widest].cutoff, accept.cutoff) {
+      invariant if options.are_in_order() { are_ruled_out(options.reject, widest, accept, limits) }
+
       widest -= 1
     }
 
@@ -111,6 +130,41 @@ pub spec fn starts_closed(side: [Option]) -> Bool {
 }
 
 pub spec fn Options.start_closed(self) -> Bool { starts_closed(@accept) and starts_closed(@reject) }
+
+pub spec fn is_in_order(side: Verdict, options: [Option]) -> Bool {
+  every j in 0..options.size {
+    every i in 0..j {
+      not widens(side, options[j].cutoff, options[i].cutoff)
+        and options[i].covered <= options[j].covered
+    }
+  }
+}
+
+pub spec fn Options.are_in_order(self) -> Bool {
+  is_in_order(:accept, @accept) and is_in_order(:reject, @reject)
+}
+
+spec fn can_pair(accept: Option, reject: Option, limits: Limits) -> Bool {
+  reject.error_bound.units <= limits.reject and are_apart(reject.cutoff, accept.cutoff)
+}
+
+// Whether no pair with this option for acceptance would cover more of the needed items than `best`.
+pub spec fn is_no_better(
+  accept: Option,
+  rejects: [Option],
+  limits: Limits,
+  needed: Int,
+  best: Pair,
+) -> Bool {
+  accept.error_bound.units > limits.accept or every reject in rejects {
+    not can_pair(accept, reject, limits)
+      or min(accept.covered + reject.covered, needed) <= best.covered()
+  }
+}
+
+spec fn are_ruled_out(rejects: [Option], widest: Int, accept: Option, limits: Limits) -> Bool {
+  every at, reject in rejects { at <= widest or not can_pair(accept, reject, limits) }
+}
 
 pub spec fn Pair.is_from(self, options: Options) -> Bool {
   are_apart(@reject.cutoff, @accept.cutoff)

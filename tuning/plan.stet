@@ -1,8 +1,13 @@
 // Works out the cutoffs that the history and the policy call for.
 
-import ./candidates { candidates_for, in_order, tally_within }
-import ./choice { Limits, Option, Options, Pair, best_pair, starts_closed, stretched_pair }
-import ./cutoffs { Cutoffs, Score, Verdict, covers, widens }
+part proofs/plan
+
+import ./candidates { Candidate, candidates_for, in_order, tally_within }
+import ./choice {
+  Limits, Option, Options, Pair, best_pair, is_in_order, is_no_better, starts_closed,
+  stretched_pair,
+}
+import ./cutoffs { Cutoffs, Score, Verdict, are_apart, covers, widens }
 import ./evidence { count_overdue, evidence_in, is_overdue_at, observe, verdicts_between }
 import ./history { Chance, Item }
 import ./tally { Tally }
@@ -93,6 +98,58 @@ spec fn load_at(
   )
 }
 
+// A conflict is reported only if no candidate cutoffs that are on target fit the capacity. It gives
+// the lowest load that any of them has.
+pub spec fn is_real(
+  conflict: Conflict,
+  current: Cutoffs,
+  items: Deque<Item>,
+  policy: Policy,
+) -> Bool {
+  accepts =
+    candidates_in(:accept, current.accept_from, items, policy).map(candidate => candidate.cutoff)
+  rejects =
+    candidates_in(:reject, current.reject_up_to, items, policy).map(candidate => candidate.cutoff)
+  conflict.needed > conflict.available
+    and conflict.available == policy.capacity
+    and is_least(conflict.needed.units, rejects, accepts, items.items(), policy)
+}
+
+spec fn is_least(
+  load: Int,
+  rejects: [Score?],
+  accepts: [Score?],
+  items: [Item],
+  policy: Policy,
+) -> Bool {
+  opaque
+
+  is_reached = any accept in accepts {
+    any reject in rejects {
+      is_on_target(reject, accept, items, policy)
+        and load_at(reject, accept, 1, items, policy) == load
+    }
+  }
+
+  is_reached and every accept in accepts {
+    every reject in rejects {
+      not is_on_target(reject, accept, items, policy)
+        or load_at(reject, accept, 1, items, policy) >= load
+    }
+  }
+}
+
+spec fn is_on_target(
+  reject_up_to: Score?,
+  accept_from: Score?,
+  items: [Item],
+  policy: Policy,
+) -> Bool {
+  are_apart(reject_up_to, accept_from)
+    and errors_at(:accept, accept_from, items, policy).bound <= policy.accept_error_target
+    and errors_at(:reject, reject_up_to, items, policy).bound <= policy.reject_error_target
+}
+
 pub spec fn is_backed_move(from: Cutoffs, to: Cutoffs, items: [Item], min_verdicts: Int) -> Bool {
   is_backed(:accept, from.accept_from, to.accept_from, items, min_verdicts)
     and is_backed(:reject, from.reject_up_to, to.reject_up_to, items, min_verdicts)
@@ -114,6 +171,7 @@ pub fn plan(items: Deque<Item>, current: Cutoffs, policy: Policy) -> Report {
 
   claim result.keeps_priority(policy)
   claim describes(result, items.items(), policy)
+  claim if result.conflict is some(conflict) { is_real(conflict, current, items, policy) }
   claim is_backed_move(current, result.cutoffs, items.items(), policy.min_verdicts)
 
   latest = latest_scores(items, policy.load_window).sorted()
@@ -130,6 +188,18 @@ pub fn plan(items: Deque<Item>, current: Cutoffs, policy: Policy) -> Report {
   needed = automatic_needed(latest.size, policy.audit_share, policy.capacity)
   on_target = best_pair(options, targets, needed)
   conflict = conflict_of(Traffic.of(latest, cutoffs_of(on_target)), policy)
+  proof load_is_exact(cutoffs_of(on_target), 1, items.items(), latest, policy)
+  proof least_load(options, on_target, targets, needed, items.items(), latest, policy)
+  prove if conflict is some(found) {
+    is_least(
+      found.needed.units,
+      options.reject.map(option => option.cutoff),
+      options.accept.map(option => option.cutoff),
+      items.items(),
+      policy,
+    )
+  }
+
   must_cut_review = conflict is not none and policy.priority is :capacity
 
   pair = if must_cut_review { stretched_pair(options, targets, needed) } else { on_target }
@@ -173,7 +243,17 @@ fn options_for(
   latest: [Score],
   policy: Policy,
 ) -> List<Option> {
-  claim starts_closed(result)
+  proved require latest.is_sorted()
+
+  claim starts_closed(result) and is_in_order(side, result)
+  claim identical(
+    result.map(option => option.cutoff),
+    candidates_in(side, current, items, policy).map(candidate => candidate.cutoff),
+  )
+  claim every option in result {
+    option.covered == latest.count(score => covers(side, option.cutoff, score))
+  }
+
   claim every option in result {
     is_backed(side, current, option.cutoff, items.items(), policy.min_verdicts)
   }
@@ -182,8 +262,16 @@ fn options_for(
     identical(errors_of(option), errors_at(side, option.cutoff, items.items(), policy))
   }
 
-  observations = observe(items, side, policy.patience)
-  candidates_for(side, current, observations, policy.min_verdicts).map(candidate => Option {
+  prove every narrow: Score? {
+    every wide: Score? {
+      if not widens(side, wide, narrow) {
+        latest.count(score => covers(side, narrow, score))
+          <= latest.count(score => covers(side, wide, score))
+      }
+    }
+  }
+
+  candidates_in(side, current, items, policy).map(candidate => Option {
     cutoff: candidate.cutoff,
     error_rate: candidate.tally.error_rate(),
 
@@ -198,7 +286,20 @@ fn options_for(
   })
 }
 
+fn candidates_in(
+  side: Verdict,
+  current: Score?,
+  items: Deque<Item>,
+  policy: Policy,
+) -> List<Candidate> {
+  candidates_for(side, current, observe(items, side, policy.patience), policy.min_verdicts)
+}
+
 fn count_covered(side: Verdict, cutoff: Score?, ascending: [Score]) -> Size {
+  claim if ascending.is_sorted() {
+    result == ascending.count(score => covers(side, cutoff, score))
+  }
+
   match side {
     :accept => ascending.size - ascending.partition_point(score => not covers(side, cutoff, score))
     :reject => ascending.partition_point(score => covers(side, cutoff, score))
@@ -211,31 +312,4 @@ fn cutoffs_of(pair: Pair) -> Cutoffs {
 
 fn errors_of(option: Option) -> Errors {
   Errors { rate: option.error_rate, bound: option.error_bound }
-}
-
-spec fn are_latest(scores: [Score], items: [Item], policy: Policy) -> Bool {
-  is_permutation(scores, history.latest(items, policy.load_window).map(item => item.score))
-}
-
-proof fn load_is_exact(
-  cutoffs: Cutoffs,
-  review_chance: Share,
-  items: [Item],
-  scores: List<Score>,
-  policy: Policy,
-) {
-  require are_latest(scores, items, policy)
-
-  claim if Traffic.of(scores, cutoffs).load(policy.audit_share, review_chance) returns load {
-    load.units == load_at(cutoffs.reject_up_to, cutoffs.accept_from, review_chance, items, policy)
-  }
-
-  recent = history.latest(items, policy.load_window)
-  prove scores.size == recent.size
-  prove scores.count(score => cutoffs.region(score) is :review)
-    == recent.count(item => cutoffs.region(item.score) is :review)
-  prove recent.count(item => cutoffs.region(item.score) is :review) + recent.count(
-    item => covers(:accept, cutoffs.accept_from, item.score)
-      or covers(:reject, cutoffs.reject_up_to, item.score)
-  ) == recent.size
 }

@@ -1,0 +1,151 @@
+// Lemmas that tie the loads which `plan` works out to the items.
+
+part of plan
+
+spec fn are_latest(scores: [Score], items: [Item], policy: Policy) -> Bool {
+  is_permutation(scores, history.latest(items, policy.load_window).map(item => item.score))
+}
+
+proof fn load_is_exact(
+  cutoffs: Cutoffs,
+  review_chance: Share,
+  items: [Item],
+  scores: List<Score>,
+  policy: Policy,
+) {
+  require are_latest(scores, items, policy)
+
+  claim if Traffic.of(scores, cutoffs).load(policy.audit_share, review_chance) returns load {
+    load.units == load_at(cutoffs.reject_up_to, cutoffs.accept_from, review_chance, items, policy)
+  }
+
+  recent = history.latest(items, policy.load_window)
+  prove scores.size == recent.size
+  prove scores.count(score => cutoffs.region(score) is :review)
+    == recent.count(item => cutoffs.region(item.score) is :review)
+  prove recent.count(item => cutoffs.region(item.score) is :review) + recent.count(
+    item => covers(:accept, cutoffs.accept_from, item.score)
+      or covers(:reject, cutoffs.reject_up_to, item.score)
+  ) == recent.size
+}
+
+// Whether an option's numbers are those of these items, whose latest scores are `scores`.
+spec fn is_measured(
+  side: Verdict,
+  option: Option,
+  items: [Item],
+  scores: [Score],
+  policy: Policy,
+) -> Bool {
+  option.covered == scores.count(score => covers(side, option.cutoff, score))
+    and option.error_bound == errors_at(side, option.cutoff, items, policy).bound
+}
+
+spec fn sent_with(automatic: Int, total: Int, policy: Policy) -> Int {
+  automatic * policy.audit_share.units + (total - automatic) * 1_000_000
+}
+
+proof fn load_by_cover(
+  accept: Option,
+  reject: Option,
+  items: [Item],
+  scores: [Score],
+  policy: Policy,
+) {
+  require are_latest(scores, items, policy), are_apart(reject.cutoff, accept.cutoff)
+  require is_measured(:accept, accept, items, scores, policy),
+    is_measured(:reject, reject, items, scores, policy)
+
+  claim accept.covered + reject.covered <= scores.size
+  claim load_at(reject.cutoff, accept.cutoff, 1, items, policy)
+    == if scores.size == 0 {
+      1_000_000
+    } else {
+      sent_with(accept.covered + reject.covered, scores.size, policy).ceil_div(scores.size)
+    }
+
+  recent = history.latest(items, policy.load_window)
+  prove scores.size == recent.size
+  prove accept.covered + reject.covered == recent.count(
+    item => covers(:accept, accept.cutoff, item.score) or covers(:reject, reject.cutoff, item.score)
+  )
+}
+
+proof fn load_falls_with_cover(fewer: Int, more: Int, total: Int, policy: Policy) {
+  require total > 0
+
+  claim if fewer <= more {
+    sent_with(more, total, policy).ceil_div(total)
+      <= sent_with(fewer, total, policy).ceil_div(total)
+  }
+
+  claim if sent_with(more, total, policy) <= total * policy.capacity.units {
+    sent_with(more, total, policy).ceil_div(total) <= policy.capacity.units
+  }
+
+  prove if fewer <= more {
+    sent_with(more, total, policy) <= sent_with(fewer, total, policy)
+  }
+}
+
+// If the best pair is over capacity, it doesn't cover the needed items, so no pair covers more.
+proof fn least_load(
+  options: Options,
+  best: Pair,
+  targets: Limits,
+  needed: Int,
+  items: [Item],
+  scores: [Score],
+  policy: Policy,
+) {
+  require are_latest(scores, items, policy), best.is_from(options)
+  require targets.accept == policy.accept_error_target.units,
+    targets.reject == policy.reject_error_target.units
+  require best.accept.error_bound.units <= targets.accept,
+    best.reject.error_bound.units <= targets.reject
+  require every option in options.accept { is_measured(:accept, option, items, scores, policy) }
+  require every option in options.reject { is_measured(:reject, option, items, scores, policy) }
+  require every accept in options.accept {
+    is_no_better(accept, options.reject, targets, needed, best)
+  }
+
+  require sent_with(needed, scores.size, policy) <= scores.size * policy.capacity.units
+
+  spec load = load_at(best.reject.cutoff, best.accept.cutoff, 1, items, policy)
+  claim if load > policy.capacity.units {
+    is_least(
+      load,
+      options.reject.map(option => option.cutoff),
+      options.accept.map(option => option.cutoff),
+      items,
+      policy,
+    )
+  }
+
+  if load <= policy.capacity.units { return }
+  covered = best.accept.covered + best.reject.covered
+  load_by_cover(best.accept, best.reject, items, scores, policy)
+  if scores.size > 0 {
+    load_falls_with_cover(needed, covered, scores.size, policy)
+    load_falls_with_cover(needed, needed, scores.size, policy)
+    prove covered < needed
+  }
+
+  prove is_on_target(best.reject.cutoff, best.accept.cutoff, items, policy)
+  prove every accept in options.accept {
+    every reject in options.reject {
+      if is_on_target(reject.cutoff, accept.cutoff, items, policy) {
+        load_at(reject.cutoff, accept.cutoff, 1, items, policy) >= load
+      }
+    }
+  } by {
+    load_by_cover(accept, reject, items, scores, policy)
+    if scores.size > 0 {
+      prove accept.covered + reject.covered <= covered
+      load_falls_with_cover(accept.covered + reject.covered, covered, scores.size, policy)
+    }
+  }
+
+  prove options.accept.map(option => option.cutoff).has(best.accept.cutoff)
+  prove options.reject.map(option => option.cutoff).has(best.reject.cutoff)
+}
