@@ -20,9 +20,15 @@ pub fn Traffic.load(self, audit_share: Share, review_chance: Share) -> Share {
   spec total = @automatic + @review
 
   claim sent <= result.units * total < sent + total
+  claim result.units == @exact_load(audit_share, review_chance.units)
 
   tickets = @automatic * audit_share.units + @review * review_chance.units
   Share.units(tickets.ceil_div(@automatic + @review))
+}
+
+// The same in millionths, with arithmetic that can't overflow.
+pub spec fn Traffic.exact_load(self, audit_share: Share, review_units: Int) -> Int {
+  (@automatic * audit_share.units + @review * review_units).ceil_div(@automatic + @review)
 }
 
 // Returns the highest chance of review that an item in the review region can be given within
@@ -31,7 +37,7 @@ pub fn Traffic.affordable_chance(self, audit_share: Chance, capacity: Share) -> 
   require audit_share <= capacity
 
   claim result >= audit_share and @load(audit_share, result) <= capacity
-  claim result == 1 or @load(audit_share, Share.units(result.units + 1)) > capacity
+  claim result == 1 or @exact_load(audit_share, result.units + 1) > capacity.units
 
   left = (@automatic + @review) * capacity.units - @automatic * audit_share.units
   if left >= @review * whole { 1 } else { Chance.units(left / @review) }

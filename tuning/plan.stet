@@ -65,6 +65,8 @@ pub spec fn describes(report: Report, items: [Item], policy: Policy) -> Bool {
 // The formulas for the rate and the bound are the code's own, so only tests check those. A tuner's
 // audit share is never 0.
 spec fn errors_at(side: Verdict, cutoff: Score?, items: [Item], policy: Policy) -> Errors {
+  opaque
+
   tally = tally_at(side, cutoff, items, policy)
   Errors {
     rate: tally.error_rate(),
@@ -88,6 +90,8 @@ spec fn load_at(
   items: [Item],
   policy: Policy,
 ) -> Int {
+  opaque
+
   recent = history.latest(items, policy.load_window)
   if recent.size == 0 { return review_chance.units }
   automatic = recent.count(
@@ -96,6 +100,19 @@ spec fn load_at(
   (automatic * policy.audit_share.units + (recent.size - automatic) * review_chance.units).ceil_div(
     recent.size
   )
+}
+
+// Reviewers aren't left idle while items are deferred: a higher chance of review wouldn't fit.
+pub spec fn defers_least(report: Report, items: [Item], policy: Policy) -> Bool {
+  Report { cutoffs, review_chance, .. } = report
+  review_chance == 1
+    or load_at(
+      cutoffs.reject_up_to,
+      cutoffs.accept_from,
+      Share.units(review_chance.units + 1),
+      items,
+      policy,
+    ) > policy.capacity.units
 }
 
 // A conflict is reported only if no candidate cutoffs that are on target fit the capacity. It gives
@@ -171,6 +188,7 @@ pub fn plan(items: Deque<Item>, current: Cutoffs, policy: Policy) -> Report {
 
   claim result.keeps_priority(policy)
   claim describes(result, items.items(), policy)
+  claim defers_least(result, items.items(), policy)
   claim if result.conflict is some(conflict) { is_real(conflict, current, items, policy) }
   claim is_backed_move(current, result.cutoffs, items.items(), policy.min_verdicts)
 
@@ -212,6 +230,13 @@ pub fn plan(items: Deque<Item>, current: Cutoffs, policy: Policy) -> Report {
   }
 
   proof load_is_exact(cutoffs, review_chance, items.items(), latest, policy)
+  proof load_is_exact(
+    cutoffs,
+    Share.units(min(review_chance.units + 1, 1_000_000)),
+    items.items(),
+    latest,
+    policy,
+  )
   Report {
     cutoffs,
     accept_errors: errors_of(pair.accept),

@@ -63,6 +63,8 @@ pub PolicyError is Shown {
 
 // Returns what would stop a tuner from working under this policy, if anything would.
 pub fn Policy.problem(self) -> PolicyError? {
+  claim (result is none) == (0 < @audit_share <= @capacity and @patience < @window)
+
   // Nothing would show that a region had gone bad.
   if @audit_share == 0 { return :no_audits }
 

@@ -15,8 +15,9 @@ proof fn load_is_exact(
 ) {
   require are_latest(scores, items, policy)
 
-  claim if Traffic.of(scores, cutoffs).load(policy.audit_share, review_chance) returns load {
-    load.units == load_at(cutoffs.reject_up_to, cutoffs.accept_from, review_chance, items, policy)
+  claim if Traffic.of(scores, cutoffs) returns traffic {
+    traffic.exact_load(policy.audit_share, review_chance.units)
+      == load_at(cutoffs.reject_up_to, cutoffs.accept_from, review_chance, items, policy)
   }
 
   recent = history.latest(items, policy.load_window)
