@@ -1,6 +1,7 @@
 # Notes
 
 ## Open questions about the spec
+- **Does every part of a widening have to be backed, or just each step as a whole?** It's taken as each step. So from a cutoff of 0.9, 29 acceptances at 0.89 and one at 0.1 move it to 0.1, even past 60 rejections at 0.3, if the whole region stays on target. A step could also be made to need more verdicts for than against. That would stop this case, but it would ask for review, or defer items, where the declared targets allow an automatic decision.
 - **What is an error target a share of?** It's taken as a share of the region's own decisions: a target of 1% for acceptance means that at most 1% of the automatically accepted items should have been rejected. It isn't a share of all the bad items.
 - **What if capacity comes first, but the verdicts don't back regions that are wide enough?** The rule about enough verdicts wins. Reviewers get a random share of the review region that fits their capacity, and the rest is handed back undecided.
 - **What about an item that was sent to a reviewer and never came back?** Once it's overdue, it counts as an error for either region. That's the safe reading, but reviewers who drop 2% of their work make a 1% target unreachable.
@@ -9,7 +10,7 @@
 1. No score is both accepted and rejected automatically.
 2. Under the same cutoffs, equal scores fall in the same region.
 3. An item that nobody has reviewed never counts as a correct decision.
-4. An automatic region widens only into scores that enough verdicts back, whatever the priority.
+4. An automatic region widens only into scores that enough verdicts back, whatever the priority. The first open question says how they're counted.
 5. A verdict counts once, weighted by how unlikely its item was to be seen when it was submitted.
 6. If my error targets need more review than I have, I'm told.
 7. The priority that I declared is kept: either no region is over its error target, or the planned review fits my capacity.
@@ -25,4 +26,4 @@
 - With no items yet, the forecast assumes that everything needs review, so the first reports show a conflict unless the capacity is 1.
 - Lowering `audit_share` can close a region at once, since its evidence is counted as if it had been audited at that share.
 - A ticket means something only to the tuner that issued it. A tuner that's restored from an older save issues the later tickets' numbers again.
-- The audit draws follow from the seed, by a generator that isn't cryptographic.
+- The audit draws follow from the seed's low 64 bits, by a generator that isn't cryptographic.

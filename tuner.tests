@@ -154,6 +154,20 @@ test "equal scores aren't split, even if some of them could be accepted" {
   expect tuner.retune().cutoffs == Cutoffs.closed()
 }
 
+// README.md gives this case, under "Where the proofs stop", and NOTES.md has it as an open
+// question.
+test "a step can carry a region past verdicts that disagree, but only within its target" {
+  (agreeing, disagreeing, cutoff) = each((29, 60, 0.1), (28, 60, 0.9), (29, 120, 0.9))
+  var tuner = Tuner.new(Policy { ..usual, reject_error_target: 0 }, 1)
+  tuner.feed(2000, 0.9, :accept)
+  expect tuner.retune().cutoffs.accept_from == 0.9
+  tuner.feed(agreeing, 0.89, :accept)
+  tuner.feed(disagreeing, 0.3, :reject)
+  tuner.feed(1, 0.1, :accept)
+  report = tuner.retune()
+  expect report.cutoffs.accept_from == cutoff and report.accept_errors.bound <= 0.05
+}
+
 // Returns a tuner that has seen 2,000 items, of which 800 are doubtful: 400 at 0.6, where a quarter
 // are bad, and 400 at 0.4, where half are. Reviewing those and auditing the rest takes 52%.
 fn with_doubtful_items(policy: Policy) -> Tuner {

@@ -1,5 +1,7 @@
 // The cutoffs that one automatic region could move to, and the evidence for each.
 
+part proofs/candidates
+
 import ./cutoffs { Score, Verdict, covers, widens }
 import ./evidence { Observation, right_between }
 import ./policy { Count }
@@ -85,10 +87,34 @@ fn widenings(
     identical(step.tally, tally_within(side, step.cutoff, ordered))
   }
 
+  claim every at, step in result {
+    is_backed_step(
+      side,
+      if at == 0 { current } else { result[at - 1].cutoff },
+      step.cutoff,
+      ordered,
+      min_verdicts,
+    )
+  }
+
   claim are_nested(side, result) and every step in result { widens(side, current, step.cutoff) }
 
   var steps = List<Candidate>(), tally = inside, agreeing = 0, pending = 0
+  spec var start = edge
   for at in edge..ordered.size {
+    invariant edge <= start <= at and holds_first(side, reached(current, steps), ordered, start)
+    invariant agreeing == ordered[start..at].count(passed => passed.finding is :right)
+    invariant pending == ordered[start..at].count(passed => passed.finding is :pending)
+    invariant every i, step in steps {
+      is_backed_step(
+        side,
+        if i == 0 { current } else { steps[i - 1].cutoff },
+        step.cutoff,
+        ordered,
+        min_verdicts,
+      )
+    }
+
     invariant are_nested(side, steps) and every step in steps { widens(side, current, step.cutoff) }
     invariant every step in steps {
       at == ordered.size or not widens(side, ordered[at].score, step.cutoff)
@@ -112,6 +138,17 @@ fn widenings(
       prove holds_first(side, seen.score, ordered, at + 1)
       proof tally_of_first(side, seen.score, ordered, at + 1)
       proof count_between(side, current, seen.score, ordered, edge, at + 1)
+      proof step_is_backed(
+        side,
+        reached(current, steps),
+        seen.score,
+        ordered,
+        start,
+        at + 1,
+        min_verdicts,
+      )
+      prove is_backed_step(side, reached(current, steps), seen.score, ordered, min_verdicts)
+      spec start = at + 1
       steps.push(Candidate { cutoff: seen.score, tally })
       (agreeing, pending) = (0, 0)
     }
@@ -149,50 +186,31 @@ pub spec fn in_order(side: Verdict, observations: [Observation]) -> [Observation
   }
 }
 
-pub spec fn are_nested(side: Verdict, candidates: [Candidate]) -> Bool {
-  every j in 0..candidates.size {
-    every i in 0..j { not widens(side, candidates[j].cutoff, candidates[i].cutoff) }
-  }
-}
-
-spec fn is_outward(side: Verdict, ordered: [Observation]) -> Bool {
-  every j in 0..ordered.size {
-    every i in 0..j { covers(side, ordered[j].score, ordered[i].score) }
-  }
-}
-
-// Whether a region with this cutoff would hold the first `count` observations, and no others.
-spec fn holds_first(side: Verdict, cutoff: Score?, ordered: [Observation], count: Int) -> Bool {
-  0 <= count <= ordered.size
-    and every at, seen in ordered { covers(side, cutoff, seen.score) == (at < count) }
-}
-
-proof fn tally_of_first(side: Verdict, cutoff: Score?, ordered: [Observation], count: Int) {
-  require holds_first(side, cutoff, ordered, count)
-
-  claim identical(tally_within(side, cutoff, ordered), tallied(ordered[..count]))
-
-  filter_all(ordered[..count], seen => covers(side, cutoff, seen.score))
-  filter_none(ordered[count..], seen => covers(side, cutoff, seen.score))
-  filter_join(ordered[..count], ordered[count..], seen => covers(side, cutoff, seen.score))
-}
-
-proof fn count_between(
+// The scores that a step adds have enough agreeing verdicts, and no fewer than their pending
+// tickets.
+spec fn is_backed_step(
   side: Verdict,
   from: Score?,
   to: Score?,
   ordered: [Observation],
-  start: Int,
-  end: Int,
-) {
-  require holds_first(side, from, ordered, start), holds_first(side, to, ordered, end), start <= end
+  min_verdicts: Int,
+) -> Bool {
+  opaque
 
-  claim right_between(side, from, to, ordered)
-    == ordered[start..end].count(seen => seen.finding is :right)
+  right_between(side, from, to, ordered)
+    >= max(min_verdicts, pending_between(side, from, to, ordered))
+}
 
-  prove right_between(side, from, to, ordered[..start]) == 0
-  prove right_between(side, from, to, ordered[end..]) == 0
-  prove right_between(side, from, to, ordered[start..end])
-    == ordered[start..end].count(seen => seen.finding is :right)
-  prove identical(ordered, ordered[..start] + ordered[start..end] + ordered[end..])
+spec fn pending_between(side: Verdict, from: Score?, to: Score?, ordered: [Observation]) -> Int {
+  ordered.count(
+    seen => seen.finding is :pending
+      and covers(side, to, seen.score)
+      and not covers(side, from, seen.score)
+  )
+}
+
+pub spec fn are_nested(side: Verdict, candidates: [Candidate]) -> Bool {
+  every j in 0..candidates.size {
+    every i in 0..j { not widens(side, candidates[j].cutoff, candidates[i].cutoff) }
+  }
 }
