@@ -34,14 +34,12 @@ pub fn candidates_for(
   ordered = outward(side, observations)
   edge = ordered.partition_point(seen => covers(side, current, seen.score))
   prove holds_first(side, current, ordered, edge)
-  proof tally_of_first(side, none, ordered, 0)
   var candidates: List<Candidate> = [Candidate { cutoff: none, tally: Tally {} }], tally = Tally {}
 
   // A region may narrow to any score, or stay as it is.
   for at in 0..edge {
     invariant identical(tally, tallied(ordered[..at]))
     invariant every candidate in candidates { not widens(side, current, candidate.cutoff) }
-    invariant are_nested(side, candidates)
     invariant every candidate in candidates {
       at == ordered.size or not widens(side, ordered[at].score, candidate.cutoff)
     }
@@ -105,37 +103,18 @@ fn widenings(
     invariant edge <= start <= at and holds_first(side, reached(current, steps), ordered, start)
     invariant agreeing == ordered[start..at].count(passed => passed.finding is :right)
     invariant pending == ordered[start..at].count(passed => passed.finding is :pending)
-    invariant every i, step in steps {
-      is_backed_step(
-        side,
-        if i == 0 { current } else { steps[i - 1].cutoff },
-        step.cutoff,
-        ordered,
-        min_verdicts,
-      )
-    }
 
-    invariant are_nested(side, steps) and every step in steps { widens(side, current, step.cutoff) }
     invariant every step in steps {
       at == ordered.size or not widens(side, ordered[at].score, step.cutoff)
     }
 
     invariant identical(tally, tallied(ordered[..at]))
-    invariant agreeing <= ordered[edge..at].count(passed => passed.finding is :right)
-    invariant every step in steps {
-      right_between(side, current, step.cutoff, ordered) >= min_verdicts
-    }
-
-    invariant every step in steps {
-      identical(step.tally, tally_within(side, step.cutoff, ordered))
-    }
 
     seen = ordered[at]
     tally.add(seen)
     if seen.finding is :right { agreeing += 1 }
     if seen.finding is :pending { pending += 1 }
     if ends_tie(ordered, at) and agreeing >= max(min_verdicts, pending) {
-      prove holds_first(side, seen.score, ordered, at + 1)
       proof tally_of_first(side, seen.score, ordered, at + 1)
       proof count_between(side, current, seen.score, ordered, edge, at + 1)
       proof step_is_backed(
@@ -147,7 +126,6 @@ fn widenings(
         at + 1,
         min_verdicts,
       )
-      prove is_backed_step(side, reached(current, steps), seen.score, ordered, min_verdicts)
       spec start = at + 1
       steps.push(Candidate { cutoff: seen.score, tally })
       (agreeing, pending) = (0, 0)

@@ -40,6 +40,8 @@ pub fn best_pair(options: Options, limits: Limits, needed: Size) -> Pair {
   var best = Pair { accept: options.accept[0], reject: options.reject[0] }
   var widest = options.reject.size - 1
   for at, accept in options.accept {
+    // One pass is enough: the earlier options for acceptance have had their best partner, and the
+    // options for rejection that have been given up would suit none of the later ones.
     invariant if options.are_in_order() {
       every earlier in options.accept[..at] {
         is_no_better(earlier, options.reject, limits, needed, best)

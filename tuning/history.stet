@@ -67,10 +67,6 @@ pub fn History.keep_latest(edit self, count: Size) {
   claim @submitted() == (old self).submitted()
 
   while @items.size > count {
-    invariant @submitted() == (old self).submitted() and @forgotten >= old @forgotten
-    invariant @items.size >= min(count, old @items.size)
-    invariant identical(@items.items(), (old @items).items()[@forgotten - old @forgotten..])
-
     @items.pop_front()
     @forgotten += 1
   }

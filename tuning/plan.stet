@@ -208,15 +208,6 @@ pub fn plan(items: Deque<Item>, current: Cutoffs, policy: Policy) -> Report {
   conflict = conflict_of(Traffic.of(latest, cutoffs_of(on_target)), policy)
   proof load_is_exact(cutoffs_of(on_target), 1, items.items(), latest, policy)
   proof least_load(options, on_target, targets, needed, items.items(), latest, policy)
-  prove if conflict is some(found) {
-    is_least(
-      found.needed.units,
-      options.reject.map(option => option.cutoff),
-      options.accept.map(option => option.cutoff),
-      items.items(),
-      policy,
-    )
-  }
 
   must_cut_review = conflict is not none and policy.priority is :capacity
 
@@ -230,13 +221,6 @@ pub fn plan(items: Deque<Item>, current: Cutoffs, policy: Policy) -> Report {
   }
 
   proof load_is_exact(cutoffs, review_chance, items.items(), latest, policy)
-  proof load_is_exact(
-    cutoffs,
-    Share.units(min(review_chance.units + 1, 1_000_000)),
-    items.items(),
-    latest,
-    policy,
-  )
   Report {
     cutoffs,
     accept_errors: errors_of(pair.accept),

@@ -19,9 +19,7 @@ proof fn tally_of_first(side: Verdict, cutoff: Score?, ordered: [Observation], c
 
   claim identical(tally_within(side, cutoff, ordered), tallied(ordered[..count]))
 
-  filter_all(ordered[..count], seen => covers(side, cutoff, seen.score))
   filter_none(ordered[count..], seen => covers(side, cutoff, seen.score))
-  filter_join(ordered[..count], ordered[count..], seen => covers(side, cutoff, seen.score))
 }
 
 proof fn count_between(
@@ -36,12 +34,6 @@ proof fn count_between(
 
   claim right_between(side, from, to, ordered)
     == ordered[start..end].count(seen => seen.finding is :right)
-
-  prove right_between(side, from, to, ordered[..start]) == 0
-  prove right_between(side, from, to, ordered[end..]) == 0
-  prove right_between(side, from, to, ordered[start..end])
-    == ordered[start..end].count(seen => seen.finding is :right)
-  prove identical(ordered, ordered[..start] + ordered[start..end] + ordered[end..])
 }
 
 spec fn reached(current: Score?, steps: [Candidate]) -> Score? {
@@ -65,9 +57,5 @@ proof fn step_is_backed(
     == (agreeing >= max(min_verdicts, pending))
 
   count_between(side, from, to, ordered, start, end)
-  prove pending_between(side, from, to, ordered[..start]) == 0
-  prove pending_between(side, from, to, ordered[end..]) == 0
   prove pending_between(side, from, to, ordered[start..end]) == pending
-  prove identical(ordered, ordered[..start] + ordered[start..end] + ordered[end..])
-  prove pending_between(side, from, to, ordered) == pending
 }

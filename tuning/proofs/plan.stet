@@ -21,7 +21,6 @@ proof fn load_is_exact(
   }
 
   recent = history.latest(items, policy.load_window)
-  prove scores.size == recent.size
   prove scores.count(score => cutoffs.region(score) is :review)
     == recent.count(item => cutoffs.region(item.score) is :review)
   prove recent.count(item => cutoffs.region(item.score) is :review) + recent.count(
@@ -83,10 +82,6 @@ proof fn load_falls_with_cover(fewer: Int, more: Int, total: Int, policy: Policy
   claim if sent_with(more, total, policy) <= total * policy.capacity.units {
     sent_with(more, total, policy).ceil_div(total) <= policy.capacity.units
   }
-
-  prove if fewer <= more {
-    sent_with(more, total, policy) <= sent_with(fewer, total, policy)
-  }
 }
 
 // If the best pair is over capacity, it doesn't cover the needed items, so no pair covers more.
@@ -126,11 +121,6 @@ proof fn least_load(
   if load <= policy.capacity.units { return }
   covered = best.accept.covered + best.reject.covered
   load_by_cover(best.accept, best.reject, items, scores, policy)
-  if scores.size > 0 {
-    load_falls_with_cover(needed, covered, scores.size, policy)
-    load_falls_with_cover(needed, needed, scores.size, policy)
-    prove covered < needed
-  }
 
   prove is_on_target(best.reject.cutoff, best.accept.cutoff, items, policy)
   prove every accept in options.accept {
@@ -142,7 +132,6 @@ proof fn least_load(
   } by {
     load_by_cover(accept, reject, items, scores, policy)
     if scores.size > 0 {
-      prove accept.covered + reject.covered <= covered
       load_falls_with_cover(accept.covered + reject.covered, covered, scores.size, policy)
     }
   }
