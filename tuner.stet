@@ -66,6 +66,11 @@ pub fn Tuner.new(policy: Policy, seed: i128) -> Tuner fails PolicyError {
       and identical(result.rng, random.new(seed))
   }
 
+  // The priority holds from the first item, before the caller has retuned.
+  claim if succeeds {
+    result.review_chance == if policy.priority is :capacity { policy.capacity } else { 1 }
+  }
+
   if policy.problem() is some(problem) { fail problem }
   var tuner = Tuner {
     policy,
