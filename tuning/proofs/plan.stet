@@ -29,16 +29,18 @@ proof fn load_is_exact(
   ) == recent.size
 }
 
-// Whether an option's numbers are those of these items, whose latest scores are `scores`.
-spec fn is_measured(
-  side: Verdict,
-  option: Option,
-  items: [Item],
-  scores: [Score],
-  policy: Policy,
-) -> Bool {
+spec fn is_counted(side: Verdict, option: Option, scores: [Score]) -> Bool {
   option.covered == scores.count(score => covers(side, option.cutoff, score))
-    and option.error_bound == errors_at(side, option.cutoff, items, policy).bound
+}
+
+// In a `require`, this would start a long search for a proof that the bound's formula can't panic.
+spec fn has_true_bounds(options: Options, items: [Item], policy: Policy) -> Bool {
+  options.accept.all(
+    option => option.error_bound == errors_at(:accept, option.cutoff, items, policy).bound
+  )
+    and options.reject.all(
+      option => option.error_bound == errors_at(:reject, option.cutoff, items, policy).bound
+    )
 }
 
 spec fn sent_with(automatic: Int, total: Int, policy: Policy) -> Int {
@@ -53,8 +55,7 @@ proof fn load_by_cover(
   policy: Policy,
 ) {
   require are_latest(scores, items, policy), are_apart(reject.cutoff, accept.cutoff)
-  require is_measured(:accept, accept, items, scores, policy),
-    is_measured(:reject, reject, items, scores, policy)
+  require is_counted(:accept, accept, scores), is_counted(:reject, reject, scores)
 
   claim accept.covered + reject.covered <= scores.size
   claim load_at(reject.cutoff, accept.cutoff, 1, items, policy)
@@ -99,8 +100,8 @@ proof fn least_load(
     targets.reject == policy.reject_error_target.units
   require best.accept.error_bound.units <= targets.accept,
     best.reject.error_bound.units <= targets.reject
-  require every option in options.accept { is_measured(:accept, option, items, scores, policy) }
-  require every option in options.reject { is_measured(:reject, option, items, scores, policy) }
+  require every option in options.accept { is_counted(:accept, option, scores) }
+  require every option in options.reject { is_counted(:reject, option, scores) }
   require every accept in options.accept {
     is_no_better(accept, options.reject, targets, needed, best)
   }
@@ -108,7 +109,7 @@ proof fn least_load(
   require sent_with(needed, scores.size, policy) <= scores.size * policy.capacity.units
 
   spec load = load_at(best.reject.cutoff, best.accept.cutoff, 1, items, policy)
-  claim if load > policy.capacity.units {
+  claim if load > policy.capacity.units and has_true_bounds(options, items, policy) {
     is_least(
       load,
       options.reject.map(option => option.cutoff),
@@ -118,9 +119,16 @@ proof fn least_load(
     )
   }
 
-  if load <= policy.capacity.units { return }
+  if load <= policy.capacity.units or not has_true_bounds(options, items, policy) { return }
   covered = best.accept.covered + best.reject.covered
   load_by_cover(best.accept, best.reject, items, scores, policy)
+
+  // Covering the needed items would have fitted the capacity.
+  if scores.size > 0 {
+    load_falls_with_cover(needed, covered, scores.size, policy)
+    load_falls_with_cover(needed, needed, scores.size, policy)
+    prove covered < needed
+  }
 
   prove is_on_target(best.reject.cutoff, best.accept.cutoff, items, policy)
   prove every accept in options.accept {
