@@ -154,18 +154,42 @@ test "equal scores aren't split, even if some of them could be accepted" {
   expect tuner.retune().cutoffs == Cutoffs.closed()
 }
 
-// README.md gives this case, under "Where the proofs stop", and NOTES.md has it as an open
-// question.
-test "a step can carry a region past verdicts that disagree, but only within its target" {
-  (agreeing, disagreeing, cutoff) = each((29, 60, 0.1), (28, 60, 0.9), (29, 120, 0.9))
+// Returns a tuner that accepts from 0.9, with plenty of room left in its target. Its next step
+// takes 30 agreeing verdicts. It has some at 0.89, and a stray one at 0.1.
+fn with_stray_verdict(near: Int = 29) -> Tuner {
   var tuner = Tuner.new(Policy { ..usual, reject_error_target: 0 }, 1)
   tuner.feed(2000, 0.9, :accept)
   expect tuner.retune().cutoffs.accept_from == 0.9
-  tuner.feed(agreeing, 0.89, :accept)
-  tuner.feed(disagreeing, 0.3, :reject)
+  tuner.feed(near, 0.89, :accept)
   tuner.feed(1, 0.1, :accept)
-  report = tuner.retune()
-  expect report.cutoffs.accept_from == cutoff and report.accept_errors.bound <= 0.05
+  tuner
+}
+
+test "a stray verdict doesn't carry a region past scores that reviewers rejected" {
+  var tuner = with_stray_verdict(near: each(29, 28))
+  tuner.feed(each(2, 60, 120), 0.3, :reject)
+  expect tuner.retune().cutoffs.accept_from == 0.9
+}
+
+test "a stray verdict doesn't carry a region past scores that reviewers haven't answered" {
+  var tuner = with_stray_verdict()
+  tuner.feed(30, 0.3, none)
+  expect tuner.retune().cutoffs.accept_from == 0.9
+}
+
+test "with capacity first, scores that reviewers rejected are deferred, and not accepted" {
+  var tuner = with_stray_verdict()
+  tuner.feed(1000, 0.3, :reject)
+  report = tuner.set_policy(Policy { ..tuner.policy, capacity: 0.3, priority: :capacity })
+  expect report.cutoffs.accept_from == 0.9 and report.review_chance < 1 and report.load <= 0.3
+}
+
+// README.md gives this case, under "Where the proofs stop", and NOTES.md has it as an open
+// question.
+test "a step with enough verdicts can cross scores that no ticket has had" {
+  (near, cutoff) = each((29, 0.1), (28, 0.9))
+  var tuner = with_stray_verdict(near)
+  expect tuner.retune().cutoffs.accept_from == cutoff
 }
 
 // Returns a tuner that has seen 2,000 items, of which 800 are doubtful: 400 at 0.6, where a quarter
