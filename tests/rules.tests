@@ -124,6 +124,17 @@ fn Run.check_region(
     expect backing >= @tuner.policy.min_verdicts
   }
 
+  // From any new score out to the cutoff, reviewers have agreed on at least half of the tickets.
+  for at, inner in scores {
+    if not is_new[at] { continue }
+    tickets = @log.filter(
+      item => item.ticket is not none
+        and holds(@tuner.cutoffs, side, item.score)
+        and reaches(side, item.score, inner)
+    )
+    expect 2 * tickets.count(item => item.verdict == side) >= tickets.size
+  }
+
   if @error_rate(side) is some(rate) {
     expect errors.rate is some(reported)
       and (float_of(reported) - rate).abs() < 2e-6

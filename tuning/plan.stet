@@ -8,7 +8,9 @@ import ./choice {
   stretched_pair,
 }
 import ./cutoffs { Cutoffs, Score, Verdict, are_apart, covers, widens }
-import ./evidence { count_overdue, evidence_in, is_overdue_at, observe, verdicts_between }
+import ./evidence {
+  count_overdue, evidence_in, is_overdue_at, observe, tickets_between, verdicts_between,
+}
 import ./history { Chance, Item }
 import ./tally { Tally }
 import ./load { Traffic, automatic_needed }
@@ -173,6 +175,8 @@ pub spec fn is_backed_move(from: Cutoffs, to: Cutoffs, items: [Item], min_verdic
 }
 
 // A region doesn't widen, unless reviewers gave its verdict to enough items among the added scores.
+// They also gave it to at least half of the tickets between the new cutoff and any of those scores,
+// so the verdicts on safer scores can't make up for the ones at the region's new edge.
 spec fn is_backed(
   side: Verdict,
   from: Score?,
@@ -180,7 +184,11 @@ spec fn is_backed(
   items: [Item],
   min_verdicts: Int,
 ) -> Bool {
-  not widens(side, from, to) or verdicts_between(side, from, to, items) >= min_verdicts
+  if not widens(side, from, to) { return true }
+  verdicts_between(side, from, to, items) >= min_verdicts and every inner: Score? {
+    widens(side, inner, from)
+      or 2 * verdicts_between(side, inner, to, items) >= tickets_between(side, inner, to, items)
+  }
 }
 
 pub fn plan(items: Deque<Item>, current: Cutoffs, policy: Policy) -> Report {
