@@ -238,12 +238,18 @@ test "a contested score goes to the side that's right about it" {
 }
 
 test "there's no conflict if a less accurate pair is on target and fits" {
-  // The items at 0.4 are too few for a step, so they're automatic only if 0.5 is rejected.
-  var tuner = with_contested_items(good: 100, bad: 40, capacity: 1)
-  tuner.feed(20, 0.4, :reject)
-  expect tuner.retune().load > 0.2 and tuner.edges() == (0.1, 0.5)
-  report = tuner.set_policy(Policy { ..tuner.policy, capacity: 0.2 })
-  expect report.conflict is none and tuner.edges() == (0.5, 0.9)
+  // No item at 0.4 was audited, so that can't be a cutoff. They're automatic only if 0.5 is still
+  // rejected.
+  (capacity, edges) = each((Share(1), (0.1, 0.5)), (Share(0.2), (0.5, 0.9)))
+  var tuner = with_contested_items(good: 100, bad: 40, capacity)
+  tuner.cutoffs = Cutoffs.of(0.5, 0.9) else panic("they don't overlap")
+  for _ in 0..20 {
+    _ = tuner.history.add(0.4, usual.audit_share, is_sent: false)
+  }
+
+  report = tuner.retune()
+  expect report.conflict is none and tuner.edges() == (edges.0, edges.1)
+  expect (report.load > 0.2) == (capacity == 1)
 }
 
 test "the load follows the latest scores, and not the whole window" {

@@ -197,13 +197,15 @@ fn Run.choices(self, side: Verdict, before: Score?) -> List<Modeled> {
   var cutoffs: List<Score?> = [none, before], step_from = before
   for score in if side is :accept { scores.reversed() } else { scores } {
     if not counted.any(((item, _)) => item.score == score) { continue }
-    step = counted
-      .filter(
-        ((item, _)) => reaches(side, score, item.score) and not reaches(side, step_from, item.score)
-      )
-      .map(((_, how)) => how)
-    needed = max(@tuner.policy.min_verdicts, step.count(how => how is :not_yet))
-    is_step = step.count(how => how is :right) >= needed
+    step = counted.filter(
+      ((item, _)) => reaches(side, score, item.score) and not reaches(side, step_from, item.score)
+    )
+    is_step = step.count(((_, how)) => how is :right) >= @tuner.policy.min_verdicts
+      and scores.all(inner => {
+        outer = step.filter(((item, _)) => reaches(side, item.score, inner))
+        2 * outer.count(((_, how)) => how is :right) >= outer.size
+      })
+
     if is_step { step_from = score }
     if is_step or reaches(side, before, score) { cutoffs.push(score) }
   }

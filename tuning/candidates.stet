@@ -3,7 +3,7 @@
 part proofs/candidates
 
 import ./cutoffs { Score, Verdict, covers, widens }
-import ./evidence { Observation, right_between }
+import ./evidence { Observation, observed_between, right_between }
 import ./policy { Count }
 import ./tally { Tally, tallied }
 
@@ -20,7 +20,7 @@ pub fn candidates_for(
   claim result.size > 0 and result[0].cutoff is none
   claim every candidate in result {
     not widens(side, current, candidate.cutoff)
-      or right_between(side, current, candidate.cutoff, observations) >= min_verdicts
+      or is_backed_step(side, current, candidate.cutoff, observations, min_verdicts)
   }
 
   claim every candidate in result {
@@ -58,12 +58,19 @@ pub fn candidates_for(
 
   proof tally_of_first(side, current, ordered, edge)
   if current is not none { candidates.push(Candidate { cutoff: current, tally }) }
-  candidates + widenings(side, current, ordered, edge, tally, min_verdicts)
+  steps = widenings(side, current, ordered, edge, tally, min_verdicts)
+  prove every step in steps {
+    is_backed_step(side, current, step.cutoff, observations, min_verdicts)
+  } by {
+    backing_ignores_order(side, current, step.cutoff, ordered, observations, min_verdicts)
+  }
+
+  candidates + steps
 }
 
 // A region widens in steps. Each needs enough agreeing verdicts among its own scores, so that a
 // long record further in can't carry the region into scores that nobody has looked at. For the same
-// reason, those verdicts have to be as many as the step's tickets that are still pending.
+// reason, they have to be at least half of the tickets, counting from any of its scores to its end.
 //
 // The region holds the observations before `edge` now, and `inside` is their tally.
 fn widenings(
@@ -78,7 +85,7 @@ fn widenings(
   proved require identical(inside, tallied(ordered[..edge]))
 
   claim every step in result {
-    right_between(side, current, step.cutoff, ordered) >= min_verdicts
+    is_backed_step(side, current, step.cutoff, ordered, min_verdicts)
   }
 
   claim every step in result {
@@ -97,12 +104,18 @@ fn widenings(
 
   claim are_nested(side, result) and every step in result { widens(side, current, step.cutoff) }
 
-  var steps = List<Candidate>(), tally = inside, agreeing = 0, pending = 0
+  var steps = List<Candidate>(), tally = inside, agreeing = 0
+
+  // How many more agreeing verdicts it would take to make up for the tickets that aren't. A surplus
+  // isn't carried past its own score, so it can't make up for tickets further out.
+  var shortfall = 0
   spec var start = edge
   for at in edge..ordered.size {
     invariant edge <= start <= at and holds_first(side, reached(current, steps), ordered, start)
     invariant agreeing == ordered[start..at].count(passed => passed.finding is :right)
-    invariant pending == ordered[start..at].count(passed => passed.finding is :pending)
+    invariant every from in edge..=at {
+      not starts_tie(ordered, from) or shortfall_in(ordered[from..at]) <= shortfall
+    }
 
     invariant every step in steps {
       at == ordered.size or not widens(side, ordered[at].score, step.cutoff)
@@ -113,10 +126,12 @@ fn widenings(
     seen = ordered[at]
     tally.add(seen)
     if seen.finding is :right { agreeing += 1 }
-    if seen.finding is :pending { pending += 1 }
-    if ends_tie(ordered, at) and agreeing >= max(min_verdicts, pending) {
+    shortfall += if seen.finding is :right { -1 } else { 1 }
+    if not ends_tie(ordered, at) or shortfall > 0 { continue }
+    shortfall = 0
+    if agreeing >= min_verdicts {
       proof tally_of_first(side, seen.score, ordered, at + 1)
-      proof count_between(side, current, seen.score, ordered, edge, at + 1)
+      proof step_is_backed(side, current, seen.score, ordered, edge, at + 1, min_verdicts)
       proof step_is_backed(
         side,
         reached(current, steps),
@@ -128,7 +143,7 @@ fn widenings(
       )
       spec start = at + 1
       steps.push(Candidate { cutoff: seen.score, tally })
-      (agreeing, pending) = (0, 0)
+      agreeing = 0
     }
   }
 
@@ -164,27 +179,22 @@ pub spec fn in_order(side: Verdict, observations: [Observation]) -> [Observation
   }
 }
 
-// The scores that a step adds have enough agreeing verdicts, and no fewer than their pending
-// tickets.
-spec fn is_backed_step(
+// The scores that a step adds have enough agreeing verdicts. From any of them to its end, those are
+// at least half of the tickets.
+pub spec fn is_backed_step(
   side: Verdict,
   from: Score?,
   to: Score?,
-  ordered: [Observation],
+  observations: [Observation],
   min_verdicts: Int,
 ) -> Bool {
   opaque
 
-  right_between(side, from, to, ordered)
-    >= max(min_verdicts, pending_between(side, from, to, ordered))
-}
-
-spec fn pending_between(side: Verdict, from: Score?, to: Score?, ordered: [Observation]) -> Int {
-  ordered.count(
-    seen => seen.finding is :pending
-      and covers(side, to, seen.score)
-      and not covers(side, from, seen.score)
-  )
+  right_between(side, from, to, observations) >= min_verdicts and every inner: Score? {
+    widens(side, inner, from)
+      or 2 * right_between(side, inner, to, observations)
+        >= observed_between(side, inner, to, observations)
+  }
 }
 
 pub spec fn are_nested(side: Verdict, candidates: [Candidate]) -> Bool {

@@ -40,6 +40,20 @@ test "a step answers for its own pending tickets, and not for an earlier step's"
     == [0.9, 0.8]
 }
 
+test "the verdicts on safer scores don't make up for tickets further out" {
+  finding = each(Finding.wrong, :pending)
+  runs: List<(Size, Score, Finding)> = [(2, 0.9, :right), (2, 0.5, finding), (1, 0.1, :right)]
+  expect cutoffs_for(:accept, none, runs) == []
+  expect cutoffs_for(:accept, none, runs + [(1, 0.0, :right)]) == [0.0]
+}
+
+test "equal scores make up for each other, in either order" {
+  runs: List<(Size, Score, Finding)> = [(3, 0.9, :right), (3, 0.9, :wrong)]
+  expect cutoffs_for(:accept, none, runs) == [0.9]
+  expect cutoffs_for(:accept, none, runs.reversed()) == [0.9]
+  expect cutoffs_for(:accept, none, runs + [(1, 0.9, :wrong)]) == []
+}
+
 test "a region may narrow or stay without any backing" {
   expect cutoffs_for(:accept, 0.5, [(1, 0.7, :wrong), (1, 0.9, :right)]) == [0.9, 0.7, 0.5]
   expect cutoffs_for(:reject, 0.5, []) == [0.5]

@@ -19,6 +19,13 @@ pub fn observe(items: Deque<Item>, side: Verdict, patience: Size) -> List<Observ
     }
   }
 
+  // Nor is any of its tickets left out.
+  claim every from: Score? {
+    every to: Score? {
+      observed_between(side, from, to, result) == tickets_between(side, from, to, items.items())
+    }
+  }
+
   first_in_time = first_still_in_time(items, patience)
 
   // Reviewers may be slowest on the items that are wrong, so the verdicts that come back first are
@@ -42,6 +49,13 @@ pub fn observe(items: Deque<Item>, side: Verdict, patience: Size) -> List<Observ
       every to: Score? {
         right_between(side, from, to, observations)
           <= verdicts_between(side, from, to, items.items()[..at])
+      }
+    }
+
+    invariant every from: Score? {
+      every to: Score? {
+        observed_between(side, from, to, observations)
+          == tickets_between(side, from, to, items.items()[..at])
       }
     }
 
@@ -140,7 +154,17 @@ pub spec fn tickets_between(side: Verdict, from: Score?, to: Score?, items: [Ite
   )
 }
 
-// How many observations were found right, among those same scores.
+// How many observations there are, among those same scores.
+pub spec fn observed_between(
+  side: Verdict,
+  from: Score?,
+  to: Score?,
+  observations: [Observation],
+) -> Int {
+  observations.count(seen => covers(side, to, seen.score) and not covers(side, from, seen.score))
+}
+
+// How many of them were found right.
 pub spec fn right_between(
   side: Verdict,
   from: Score?,

@@ -34,10 +34,26 @@ proof fn count_between(
 
   claim right_between(side, from, to, ordered)
     == ordered[start..end].count(seen => seen.finding is :right)
+  claim observed_between(side, from, to, ordered) == end - start
 }
 
 spec fn reached(current: Score?, steps: [Candidate]) -> Score? {
   if steps.size == 0 { current } else { steps[steps.size - 1].cutoff }
+}
+
+spec fn starts_tie(ordered: [Observation], at: Int) -> Bool {
+  not (0 < at < ordered.size) or ordered[at].score != ordered[at - 1].score
+}
+
+// How far the agreeing verdicts fall short of the other tickets.
+spec fn shortfall_in(observations: [Observation]) -> Int {
+  observations.size - 2 * observations.count(seen => seen.finding is :right)
+}
+
+spec fn held_by(side: Verdict, cutoff: Score?, ordered: [Observation]) -> Int {
+  claim if is_outward(side, ordered) { holds_first(side, cutoff, ordered, result) }
+
+  ordered.find_where(seen => not covers(side, cutoff, seen.score)) else ordered.size
 }
 
 proof fn step_is_backed(
@@ -49,13 +65,42 @@ proof fn step_is_backed(
   end: Int,
   min_verdicts: Int,
 ) {
+  require is_outward(side, ordered)
   require holds_first(side, from, ordered, start), holds_first(side, to, ordered, end), start <= end
+  require ordered[start..end].count(seen => seen.finding is :right) >= min_verdicts
+  require every at in start..end {
+    not starts_tie(ordered, at) or shortfall_in(ordered[at..end]) <= 0
+  }
 
-  spec agreeing = ordered[start..end].count(seen => seen.finding is :right)
-  spec pending = ordered[start..end].count(seen => seen.finding is :pending)
   claim is_backed_step(side, from, to, ordered, min_verdicts)
-    == (agreeing >= max(min_verdicts, pending))
 
   count_between(side, from, to, ordered, start, end)
-  prove pending_between(side, from, to, ordered[start..end]) == pending
+  prove every inner: Score? {
+    widens(side, inner, from)
+      or 2 * right_between(side, inner, to, ordered) >= observed_between(side, inner, to, ordered)
+  } by {
+    at = held_by(side, inner, ordered)
+    if at <= end { count_between(side, inner, to, ordered, at, end) }
+    prove starts_tie(ordered, at)
+  }
+}
+
+proof fn backing_ignores_order(
+  side: Verdict,
+  from: Score?,
+  to: Score?,
+  ordered: [Observation],
+  observations: [Observation],
+  min_verdicts: Int,
+) {
+  require is_permutation(ordered, observations)
+
+  claim is_backed_step(side, from, to, ordered, min_verdicts)
+    == is_backed_step(side, from, to, observations, min_verdicts)
+
+  prove every inner: Score? {
+    right_between(side, inner, to, ordered) == right_between(side, inner, to, observations)
+      and observed_between(side, inner, to, ordered)
+        == observed_between(side, inner, to, observations)
+  }
 }
