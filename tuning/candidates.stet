@@ -106,8 +106,8 @@ fn widenings(
 
   var steps = List<Candidate>(), tally = inside, agreeing = 0
 
-  // How many more agreeing verdicts it would take to make up for the tickets that aren't. A surplus
-  // isn't carried past its own score, so it can't make up for tickets further out.
+  // How many more agreeing verdicts it would take to match the other tickets. A surplus isn't
+  // carried past its own score, so it can't make up for tickets further out.
   var shortfall = 0
   spec var start = edge
   for at in edge..ordered.size {

@@ -41,6 +41,7 @@ spec fn reached(current: Score?, steps: [Candidate]) -> Score? {
   if steps.size == 0 { current } else { steps[steps.size - 1].cutoff }
 }
 
+// Whether a cutoff could fall just before this observation.
 spec fn starts_tie(ordered: [Observation], at: Int) -> Bool {
   not (0 < at < ordered.size) or ordered[at].score != ordered[at - 1].score
 }
@@ -50,6 +51,7 @@ spec fn shortfall_in(observations: [Observation]) -> Int {
   observations.size - 2 * observations.count(seen => seen.finding is :right)
 }
 
+// How many of the observations a region with this cutoff would hold.
 spec fn held_by(side: Verdict, cutoff: Score?, ordered: [Observation]) -> Int {
   claim if is_outward(side, ordered) { holds_first(side, cutoff, ordered, result) }
 
@@ -81,7 +83,6 @@ proof fn step_is_backed(
   } by {
     at = held_by(side, inner, ordered)
     if at <= end { count_between(side, inner, to, ordered, at, end) }
-    prove starts_tie(ordered, at)
   }
 }
 
@@ -97,10 +98,4 @@ proof fn backing_ignores_order(
 
   claim is_backed_step(side, from, to, ordered, min_verdicts)
     == is_backed_step(side, from, to, observations, min_verdicts)
-
-  prove every inner: Score? {
-    right_between(side, inner, to, ordered) == right_between(side, inner, to, observations)
-      and observed_between(side, inner, to, ordered)
-        == observed_between(side, inner, to, observations)
-  }
 }
