@@ -1,7 +1,8 @@
 # Notes
 
 ## Open questions about the spec
-- **Does every part of a widening have to be backed, or just each step as a whole?** It's taken as each step. So from a cutoff of 0.9, 29 acceptances at 0.89 and one at 0.1 move it to 0.1, even past 60 rejections at 0.3, if the whole region stays on target. A step could also be made to need more verdicts for than against. That would stop this case, but it would ask for review, or defer items, where the declared targets allow an automatic decision.
+- **May a region widen into scores where it's mostly wrong, if its target has room?** It's taken that it may not, since those scores aren't backed. So a conflict can be reported, or items deferred, where the targets alone would allow an automatic decision. The alternative lets in most of a rare kind of spam.
+- **May a step cross scores that no ticket has had?** It may, since scores have no scale by which a gap is large. From 0.9, 29 acceptances at 0.89 and one at 0.1 move the cutoff to 0.1. Stopping a whole step short of the last verdict would prevent that, and would ask for more review.
 - **What is an error target a share of?** It's taken as a share of the region's own decisions: a target of 1% for acceptance means that at most 1% of the automatically accepted items should have been rejected. It isn't a share of all the bad items.
 - **What if capacity comes first, but the verdicts don't back regions that are wide enough?** The rule about enough verdicts wins. Reviewers get a random share of the review region that fits their capacity, and the rest is handed back undecided.
 - **What about an item that was sent to a reviewer and never came back?** Once it's overdue, it counts as an error for either region. That's the safe reading, but reviewers who drop 2% of their work make a 1% target unreachable.
@@ -10,7 +11,7 @@
 1. No score is both accepted and rejected automatically.
 2. Under the same cutoffs, equal scores fall in the same region.
 3. An item that nobody has reviewed never counts as a correct decision.
-4. An automatic region widens only into scores that enough verdicts back, whatever the priority. The first open question says how they're counted.
+4. An automatic region widens only into scores that enough verdicts back, whatever the priority. Verdicts on safer scores never make up for tickets further out that disagree or are unanswered.
 5. A verdict counts once, weighted by how unlikely its item was to be seen when it was submitted.
 6. If my error targets need more review than I have, I'm told.
 7. The priority that I declared is kept: either no region is over its error target, or the planned review fits my capacity.
@@ -19,7 +20,7 @@
 - The cutoffs move only in `retune` and `set_policy`, and not as each verdict is recorded.
 - Infinite scores are allowed, and 0.0 and -0.0 are the same score.
 - An automatic region has no outer end, so it also takes scores that are more extreme than any seen so far.
-- A step of widening also needs at least as many agreeing verdicts as it has tickets that don't count yet.
+- In a step of widening, an agreeing verdict that doesn't count yet is treated like an unanswered ticket. Tickets are counted there without their weights.
 - If both regions could take the same scores, the cutoffs that get the most decisions right are chosen, among those that fit the capacity.
 - With capacity first, both targets are stretched by the same factor, and then each is pulled back as far as the capacity allows, acceptance first.
 - A deferred item has no ticket, and the tuner doesn't keep it for later. The caller may hold it, or submit it again.
