@@ -3,6 +3,10 @@
 ## Open questions about the spec
 - **May a region widen into scores where it's mostly wrong, if its target has room?** It's taken that it may not, since those scores aren't backed. So a conflict can be reported, or items deferred, where the targets alone would allow an automatic decision. The alternative lets in most of a rare kind of spam.
 - **May a step cross scores that no ticket has had?** It may, since scores have no scale by which a gap is large. From 0.9, 29 acceptances at 0.89 and one at 0.1 move the cutoff to 0.1. Stopping a whole step short of the last verdict would prevent that, and would ask for more review.
+- **Should a ticket survive a crash?** A tuner that's loaded from an older save issues the later tickets' numbers again, so their late verdicts go to other items, and can open a region on scores that reviewers rejected. The caller has to discard those tickets. Refusing them would take a ticket that's more than its item's number, which changes what callers store.
+- **With capacity first, should the errors have a ceiling?** They have none. If the scorer turns upside down, the regions stay open and most decisions are wrong for a while, with a conflict reported. Past a ceiling, items could be deferred instead.
+- **With capacity first, should the stretch go by the error bound or by the best guess?** It goes by the bound. With few verdicts, that favors wide regions, which can miss their targets while reviewers have room to spare. The best guess would use that room, but would rest on less evidence.
+- **How soon must the cutoffs follow a drift?** Every item in the window counts alike, so a region can be far over its target on new items for most of a window while its bound says that it isn't. Also checking the latest verdicts by themselves would react sooner, with more false alarms.
 - **What is an error target a share of?** It's taken as a share of the region's own decisions: a target of 1% for acceptance means that at most 1% of the automatically accepted items should have been rejected. It isn't a share of all the bad items.
 - **What if capacity comes first, but the verdicts don't back regions that are wide enough?** The rule about enough verdicts wins. Reviewers get a random share of the review region that fits their capacity, and the rest is handed back undecided.
 - **What about an item that was sent to a reviewer and never came back?** Once it's overdue, it counts as an error for either region. That's the safe reading, but reviewers who drop 2% of their work make a 1% target unreachable.
@@ -26,5 +30,5 @@
 - A deferred item has no ticket, and the tuner doesn't keep it for later. The caller may hold it, or submit it again.
 - With no items yet, the forecast assumes that everything needs review, so the first reports show a conflict unless the capacity is 1.
 - Lowering `audit_share` can close a region at once, since its evidence is counted as if it had been audited at that share.
-- A ticket means something only to the tuner that issued it. A tuner that's restored from an older save issues the later tickets' numbers again.
+- A ticket means something only to the tuner that issued it.
 - The audit draws follow from the seed's low 64 bits, by a generator that isn't cryptographic.
