@@ -1,0 +1,104 @@
+// Loads an older save while reviewers still hold later tickets, as a service does after a crash.
+import bytes
+import codec
+import tuner { Cutoffs, Policy, Ticket, Tuner, Verdict }
+
+const usual = Policy {
+  accept_error_target: 0.2,
+  reject_error_target: 0,
+  capacity: 1,
+  priority: :error_targets,
+  audit_share: 0.5,
+}
+
+fn load(saved: [u8]) -> Tuner {
+  bytes.try_decode<Tuner>(saved) else panic("it's a whole save")
+}
+
+// Stores a ticket and reads it back, as README.md says to.
+fn stored(ticket: Ticket) -> Ticket { Ticket(Int(ticket)) }
+
+fn issue(edit moderator: Tuner, count: Size, score: F64) -> List<Ticket> {
+  List.filled_by(count, _ => {
+    :review(ticket) = moderator.submit(score) else panic("closed regions review everything")
+    stored(ticket)
+  })
+}
+
+fn expect_taken(edit moderator: Tuner, tickets: [Ticket], verdict: Verdict) {
+  for ticket in tickets { expect moderator.record(ticket, verdict) succeeds }
+}
+
+fn expect_unknown(edit moderator: Tuner, tickets: [Ticket]) {
+  before = bytes.encode(moderator)
+  for ticket in tickets { expect moderator.record(ticket, :accept) fails :unknown }
+  expect bytes.encode(moderator) == before
+}
+
+test "verdicts on lost tickets don't open a region on scores that nobody reviewed" {
+  var moderator = Tuner.new(usual, 1)
+  saved = bytes.encode(moderator)
+  lost = issue(edit moderator, 40, 0.9)
+  moderator = load(saved)
+  fresh = issue(edit moderator, 40, 0.1)
+  expect_unknown(edit moderator, lost)
+  expect moderator.retune().cutoffs == Cutoffs.closed()
+
+  expect_taken(edit moderator, fresh, :accept)
+  expect moderator.retune().cutoffs.accept_from == 0.1
+}
+
+test "tickets from before the save and after the load are taken, and not those in between" {
+  var moderator = Tuner.new(usual, 1)
+  early = issue(edit moderator, 40, 0.9)
+  saved = bytes.encode(moderator)
+  lost = issue(edit moderator, 40, 0.5)
+  moderator = load(saved)
+  fresh = issue(edit moderator, 40, 0.1)
+  expect_taken(edit moderator, early, :accept)
+  expect_taken(edit moderator, fresh, :reject)
+  expect_unknown(edit moderator, lost)
+  expect moderator.retune().cutoffs.accept_from == 0.9
+}
+
+test "a lost ticket answers a replayed item, if its score is equal" {
+  (first, replayed) = each((0.9, 0.9), (0.0, -0.0), (-0.0, 0.0), (F64.infinity(), F64.infinity()))
+  var moderator = Tuner.new(usual, 1)
+  saved = bytes.encode(moderator)
+  lost = issue(edit moderator, 40, first)
+  moderator = load(saved)
+  _ = issue(edit moderator, 40, replayed)
+  expect_taken(edit moderator, lost, :accept)
+  expect moderator.retune().cutoffs.accept_from == replayed
+}
+
+// This was saved when a ticket was just a number. It had issued 0 to 6, all for a score of 0.9, and
+// has a window of 5. Three acceptances would open its region.
+fn old_save() -> Tuner {
+  hex = "85a20d0312bf3468baaecb641fd088ecf7f50633421f8d5780ca5867152f1fdb70a5c7fca064e71f461d519f91"
+    + "9b9fac1a40420f8aaf16891874293b52ed77e388489491a5aef987fe05c072261a20a10703c02b9d041a40420f"
+    + "1a40420f0019d0078278a885b7e0e082f60936cba5035334ba42b6501a40420fe2cdccccccccccec3fc072e81a"
+    + "40420fe2cdccccccccccec3fc072e81a40420fe2cdccccccccccec3fc072e81a40420fe2cdccccccccccec3fc0"
+    + "72e81a40420fe2cdccccccccccec3fc072e802"
+  load(codec.from_hex(hex) else panic("it's hex"))
+}
+
+test "an old save still loads, and the numbers that it issued can be answered" {
+  var moderator = old_save()
+  expect moderator.record(Ticket(1), :accept) fails :expired
+  expect_taken(edit moderator, [Ticket(2)], :accept)
+
+  // They still can after it has issued more, and has been saved again.
+  fresh = issue(edit moderator, 1, 0.1)
+  moderator = load(bytes.encode(moderator))
+  expect_taken(edit moderator, [Ticket(3), Ticket(4), Ticket(5), Ticket(6)], :accept)
+  expect_taken(edit moderator, fresh, :reject)
+  expect moderator.retune().cutoffs.accept_from == 0.9
+}
+
+test "a number that was issued after an old save answers none of the loaded tuner's items" {
+  var moderator = old_save()
+  _ = issue(edit moderator, 2, 0.1)
+  if each(false, true) { moderator = load(bytes.encode(moderator)) }
+  expect_unknown(edit moderator, [Ticket(7), Ticket(8), Ticket(9)])
+}
