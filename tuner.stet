@@ -56,6 +56,8 @@ pub type Tuner {
 // Save a tuner with `bytes.encode`, and its tickets and its draws carry on where they left off.
 pub Tuner is Bytes
 
+internal spec fn Tuner.items(self) -> [Item] { @history.items.items() }
+
 // Both automatic regions start closed. The seed determines which items are audited.
 pub fn Tuner.new(policy: Policy, seed: i128) -> Tuner fails PolicyError {
   claim fails == (policy.problem() is not none)

@@ -102,3 +102,49 @@ test "a number that was issued after an old save answers none of the loaded tune
   if each(false, true) { moderator = load(bytes.encode(moderator)) }
   expect_unknown(edit moderator, [Ticket(7), Ticket(8), Ticket(9)])
 }
+
+// Two of these are equal but have different bits, and two are as near as unequal scores can be.
+const scores: List<F64> = [-0.0, 0.0, 0.9, 0.9000000000000001, F64.infinity()]
+
+type Pick = Int where 0 <= it < 5
+type Step = submit(Pick) | retune | save | load(Pick)
+
+// `stream` has the score of each item so far, or none for one that had no ticket.
+data Timeline { saved: List<u8>, stream: List<F64?> }
+data Held { ticket: Ticket, place: Int, score: F64 }
+
+test "whichever saves are loaded, a ticket answers just an item with its place and its score" (
+  seed: Int,
+  steps: List<Step>,
+) {
+  policy = Policy { ..usual, accept_error_target: 1, min_verdicts: 1, window: 4, patience: 1 }
+  var moderator = Tuner.new(policy, seed), stream = List<F64?>(), held = List<Held>()
+  var saves: List<Timeline> = [Timeline { saved: bytes.encode(moderator), stream }]
+  for step in steps {
+    match step {
+      :submit(pick) => if moderator.submit(scores[pick]) is :audit(_, ticket) | :review(ticket) {
+        held.push(Held { ticket: stored(ticket), place: stream.size, score: scores[pick] })
+        stream.push(scores[pick])
+      } else {
+        stream.push(none)
+      }
+      :retune => _ = moderator.retune()
+      :save => saves.push(Timeline { saved: bytes.encode(moderator), stream })
+      :load(pick) => {
+        timeline = saves[pick % saves.size]
+        moderator = load(timeline.saved)
+        stream = timeline.stream
+      }
+    }
+
+    for Held { ticket, place, score } in held {
+      if place < stream.size - policy.window {
+        expect moderator.record(ticket, :accept) fails :expired
+      } else if place < stream.size and stream[place] == score {
+        expect_taken(edit moderator, [ticket], :accept)
+      } else {
+        expect_unknown(edit moderator, [ticket])
+      }
+    }
+  }
+}
