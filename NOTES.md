@@ -3,7 +3,6 @@
 ## Open questions about the spec
 - **May a region widen into scores where it's mostly wrong, if its target has room?** It's taken that it may not, since those scores aren't backed. So a conflict can be reported, or items deferred, where the targets alone would allow an automatic decision. The alternative lets in most of a rare kind of spam.
 - **May a step cross scores that no ticket has had?** It may, since scores have no scale by which a gap is large. From 0.9, 29 acceptances at 0.89 and one at 0.1 move the cutoff to 0.1. Stopping a whole step short of the last verdict would prevent that, and would ask for more review.
-- **Should a ticket survive a crash?** A tuner that's loaded from an older save issues the later tickets' numbers again, so their late verdicts go to other items, and can open a region on scores that reviewers rejected. The caller has to discard those tickets. Refusing them would take a ticket that's more than its item's number, which changes what callers store.
 - **With capacity first, should the errors have a ceiling?** They have none. If the scorer turns upside down, the regions stay open and most decisions are wrong for a while, with a conflict reported. Past a ceiling, items could be deferred instead.
 - **With capacity first, should the stretch go by the error bound or by the best guess?** It goes by the bound. With few verdicts, that favors wide regions, which can miss their targets while reviewers have room to spare. The best guess would use that room, but would rest on less evidence.
 - **How soon must the cutoffs follow a drift?** Every item in the window counts alike, so a region can be far over its target on new items for most of a window while its bound says that it isn't. Also checking the latest verdicts by themselves would react sooner, with more false alarms.
@@ -19,6 +18,7 @@
 5. A verdict counts once, weighted by how unlikely its item was to be seen when it was submitted.
 6. If my error targets need more review than I have, I'm told.
 7. The priority that I declared is kept: either no region is over its error target, or the planned review fits my capacity.
+8. A reviewer's verdict on one score never counts for an item with another score, even after I load an older save.
 
 ## Other rules that a user would notice
 - The cutoffs move only in `retune` and `set_policy`, and not as each verdict is recorded.
@@ -30,5 +30,5 @@
 - A deferred item has no ticket, and the tuner doesn't keep it for later. The caller may hold it, or submit it again.
 - With no items yet, the forecast assumes that everything needs review, so the first reports show a conflict unless the capacity is 1.
 - Lowering `audit_share` can close a region at once, since its evidence is counted as if it had been audited at that share.
-- A ticket means something only to the tuner that issued it.
+- A ticket doesn't name its tuner, so another tuner takes it if that has a ticket at the same place for an equal score.
 - The audit draws follow from the seed's low 64 bits, by a generator that isn't cryptographic.

@@ -65,6 +65,7 @@ pub fn Tuner.new(policy: Policy, seed: i128) -> Tuner fails PolicyError {
     result.policy == policy
       and result.cutoffs == Cutoffs.closed()
       and result.history.submitted() == 0
+      and result.history.first_scored() == 0
       and identical(result.rng, random.new(seed))
   }
 
@@ -124,10 +125,11 @@ pub fn Tuner.submit(edit self, score: F64) -> Decision fails NanScore {
       )
   }
 
-  // Its ticket is one that was never issued before, and no other item's ticket changes.
+  // Its ticket has the next number and the item's score, and no other item's ticket changes.
   claim if succeeds { @history.submitted() == (old @history).submitted() + 1 }
+  claim @history.first_scored() == (old @history).first_scored()
   claim if succeeds and result is :audit(_, ticket) | :review(ticket) {
-    Int(ticket) == (old @history).submitted()
+    ticket.number == (old @history).submitted() and ticket.score() == score
   }
 
   if score.is_nan() { fail NanScore {} }
@@ -154,20 +156,21 @@ fn next_draw(rng: random.Rng) -> (Int, random.Rng) {
 pub fn Tuner.record(edit self, ticket: Ticket, verdict: Verdict) fails TicketError {
   spec before = old @history
 
-  // Just the tickets that were issued and are still in the window can be answered.
-  claim succeeds == (before.item(ticket) is some(item) and item.review is not :not_asked)
+  // Just the tickets that were issued for the items in the window can be answered.
+  claim succeeds == before.can_answer(ticket)
   claim if fails { identical(self, old self) }
 
   // A verdict changes its own item and nothing else.
-  claim if succeeds and before.item(ticket) is some(item) {
-    identical(@history.item(ticket), Item { ..item, review: :answered(verdict) })
+  claim if succeeds and before.item(ticket.number) is some(item) {
+    identical(@history.item(ticket.number), Item { ..item, review: :answered(verdict) })
   }
 
-  claim every other: Ticket {
-    other == ticket or identical(@history.item(other), before.item(other))
+  claim every other: Int {
+    other == ticket.number or identical(@history.item(other), before.item(other))
   }
 
   claim @history.items.size == before.items.size and @history.submitted() == before.submitted()
+  claim @history.first_scored() == before.first_scored()
   claim identical(self, Tuner { ..old self, history: @history })
 
   @history.answer(ticket, verdict)
@@ -211,6 +214,7 @@ pub fn Tuner.set_policy(edit self, policy: Policy) -> Report fails PolicyError {
   claim if succeeds {
     identical(@history.items.items(), latest((old @history.items).items(), policy.window))
       and @history.submitted() == (old @history).submitted()
+      and @history.first_scored() == (old @history).first_scored()
       and identical(@rng, old @rng)
   }
 

@@ -16,7 +16,9 @@ fn load(saved: [u8]) -> Tuner {
 }
 
 // Stores a ticket and reads it back, as README.md says to.
-fn stored(ticket: Ticket) -> Ticket { Ticket(Int(ticket)) }
+fn stored(ticket: Ticket) -> Ticket {
+  bytes.try_decode<Ticket>(bytes.encode(ticket)) else panic("it was just stored")
+}
 
 fn issue(edit moderator: Tuner, count: Size, score: F64) -> List<Ticket> {
   List.filled_by(count, _ => {
@@ -94,6 +96,11 @@ test "an old save still loads, and the numbers that it issued can be answered" {
   expect_taken(edit moderator, [Ticket(3), Ticket(4), Ticket(5), Ticket(6)], :accept)
   expect_taken(edit moderator, fresh, :reject)
   expect moderator.retune().cutoffs.accept_from == 0.9
+}
+
+test "a ticket can be a key" {
+  var moderator = Tuner.new(usual, 1)
+  expect Set.of(issue(edit moderator, 2, 0.9)).size == 2
 }
 
 test "a number that was issued after an old save answers none of the loaded tuner's items" {

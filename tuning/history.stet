@@ -4,9 +4,18 @@ import bytes { Bytes }
 import ./cutoffs { Score, Verdict }
 import ./policy { Share }
 
-// Names an item that was sent to a reviewer. Store it as `Int(ticket)`, and get it back with
-// `Ticket(number)`.
-pub type Ticket = distinct Int
+// Names an item that was sent to a reviewer. Its number is how many items were submitted before it.
+// A tuner that's loaded from an older save issues the same numbers again, so a ticket has its
+// item's score too. That's kept as bits so that a ticket can be a Map's key.
+pub data Ticket { number: Int, score_bits: u64? }
+
+// Store a ticket with `bytes.encode`.
+pub Ticket is Bytes
+
+// Returns the ticket that an earlier version of this package issued as a bare number.
+pub fn Ticket.new(number: Int) -> Ticket { Ticket { number, score_bits: none } }
+
+pub fn Ticket.score(self) -> F64? { @score_bits.map(bits => F64.from_bits(bits)) }
 
 pub type Chance = Share where it > 0
 
@@ -26,19 +35,30 @@ pub TicketError is Shown {
   }
 }
 
-// The items are oldest first. A ticket is the number of items that were submitted before its own.
-pub type History { pub readonly items: Deque<Item>, forgotten: Size }
+// The items are oldest first. `scored` counts those that have been submitted since tickets had
+// scores, forgotten or not, so it starts from 0 when an earlier version's save is loaded.
+pub type History { pub readonly items: Deque<Item>, forgotten: Size, scored: Size = 0 }
 
 pub History is Bytes
 
-pub fn History.new() -> History { History { items: Deque(), forgotten: 0 } }
+pub fn History.new() -> History { History { items: Deque(), forgotten: 0, scored: 0 } }
 
-// The item that a ticket names, if it has been submitted and is still in the window.
-pub spec fn History.item(self, ticket: Ticket) -> Item? {
-  @items.items().get(Int(ticket) - @forgotten)
+// The items with lower numbers came from an earlier version, whose tickets were bare numbers.
+pub fn History.first_scored(self) -> Int { @forgotten + @items.size - @scored }
+
+// The item with this number, if it has been submitted and is still in the window.
+pub spec fn History.item(self, number: Int) -> Item? { @items.items().get(number - @forgotten) }
+
+// Whether the ticket's item is in the window, was sent to a reviewer, and has the ticket's score. A
+// bare number will do only for an item that was given one.
+pub spec fn History.can_answer(self, ticket: Ticket) -> Bool {
+  @item(ticket.number) is some(item)
+    and item.review is not :not_asked
+    and (ticket.score() == item.score
+      or (ticket.score() is none and ticket.number < @first_scored()))
 }
 
-// How many items have ever been submitted, which is also the next item's ticket.
+// How many items have ever been submitted, which is also the next item's number.
 pub spec fn History.submitted(self) -> Int { @forgotten + @items.size }
 
 // The last `count` items, or all of them if there are fewer.
@@ -55,10 +75,12 @@ pub fn History.add(edit self, score: Score, chance: Chance, is_sent: Bool) -> Ti
     and item.score == score
     and item.chance == chance
     and item.review == if is_sent { :waiting } else { :not_asked }
-  claim Int(result) == (old self).submitted() and @forgotten == old @forgotten
+  claim result.number == (old self).submitted() and result.score() == score
+  claim @forgotten == old @forgotten and @first_scored() == (old self).first_scored()
 
-  ticket = Ticket(@forgotten + @items.size)
+  ticket = Ticket { number: @forgotten + @items.size, score_bits: score.bits() }
   @items.push_back(Item { score, chance, review: if is_sent { :waiting } else { :not_asked } })
+  @scored += 1
   ticket
 }
 
@@ -75,10 +97,10 @@ pub fn History.keep_latest(edit self, count: Size) {
 // Records a verdict, in place of any earlier one for the same ticket.
 pub fn History.answer(edit self, ticket: Ticket, verdict: Verdict) fails TicketError {
   // A verdict changes its own item and nothing else, so sending it again can't count twice.
-  spec at = Int(ticket) - old @forgotten
+  spec at = ticket.number - old @forgotten
   spec before = (old @items).items()
 
-  claim succeeds == (0 <= at < before.size and before[at].review is not :not_asked)
+  claim succeeds == (old self).can_answer(ticket)
   claim if fails { identical(self, old self) }
   claim if succeeds {
     identical(
@@ -87,9 +109,19 @@ pub fn History.answer(edit self, ticket: Ticket, verdict: Verdict) fails TicketE
     )
   }
 
-  if Int(ticket) < 0 { fail :unknown }
-  if Int(ticket) < @forgotten { fail :expired }
-  edit item = @items.get(Int(ticket) - @forgotten) else fail :unknown
+  if ticket.number < 0 { fail :unknown }
+  if ticket.number < @forgotten { fail :expired }
+  first_scored = @first_scored()
+  edit item = @items.get(ticket.number - @forgotten) else fail :unknown
+
+  // If the ticket was issued after the save that this was loaded from, its number may be another's.
+  is_for_item = if ticket.score() is some(score) {
+    score == item.score
+  } else {
+    ticket.number < first_scored
+  }
+
+  if not is_for_item { fail :unknown }
 
   // Nobody knows how likely such an item was to be seen, so its verdict would skew the estimates.
   if item.review is :not_asked { fail :unknown }

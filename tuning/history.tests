@@ -21,6 +21,14 @@ test "a second verdict replaces the first" {
 test "a ticket that was never issued is refused" {
   var history = History.new()
   not_sent = history.add(0.5, 0.05, false)
-  ticket = each(not_sent, Ticket(1), Ticket(-1), Ticket(Int.min_value()), Ticket(Int.max_value()))
+  number = each(not_sent.number, 1, -1, Int.min_value(), Int.max_value())
+  ticket = each(Ticket { ..not_sent, number }, Ticket(number))
   expect history.answer(ticket, :accept) fails :unknown
+}
+
+test "a ticket is refused unless it has its item's score" {
+  var history = History.new()
+  ticket = history.add(0.5, 0.05, true)
+  score_bits: u64? = each(none, 0.5.bits() + 1, (-0.5).bits(), F64.nan().bits())
+  expect history.answer(Ticket { ..ticket, score_bits }, :accept) fails :unknown
 }
