@@ -267,6 +267,73 @@ test "with capacity first, a conflict is reported and a region goes over its tar
   expect report.accept_errors.rate == 0.1 and report.reject_errors.bound <= 0.05
 }
 
+// Has every item reviewed, and then puts the capacity first. Each row is a score, with how many of
+// its items are accepted and how many are rejected.
+fn report_in_conflict(rows: [(F64, Int, Int)], targets: (Share, Share), capacity: Share) -> Report {
+  policy = Policy {
+    accept_error_target: targets.0,
+    reject_error_target: targets.1,
+    capacity: 1,
+    priority: :error_targets,
+  }
+
+  var tuner = Tuner.new(policy, 1)
+  for (score, good, bad) in rows {
+    tuner.feed(good, score, :accept)
+    tuner.feed(bad, score, :reject)
+  }
+
+  report = tuner.set_policy(Policy { ..policy, capacity, priority: :capacity })
+  expect report.conflict is not none and tuner.retune() == report
+  report
+}
+
+const one_doubtful_score: List<(F64, Int, Int)> = [(0.9, 600, 0), (0.7, 190, 10), (0.3, 0, 200)]
+
+test "a region that's over its target hands scores back to idle reviewers, even if its bound rises" {
+  capacity: Share = each(0.5, 0.43)
+  report = report_in_conflict(one_doubtful_score, (0.01, 0), capacity)
+  expect report.cutoffs == Cutoffs.of(none, 0.9) and report.load == 0.43
+  expect report.accept_errors == Errors { rate: 0, bound: 0.111203 } and report.review_chance == 1
+  expect report.conflict == Conflict { needed: 1, available: capacity }
+}
+
+test "a region keeps the scores that reviewers have no room for" {
+  (capacity, review_chance, load): (Share, Share, Share) = each((0.42, 1, 0.24), (0.2, 0.8, 0.2))
+  report = report_in_conflict(one_doubtful_score, (0.01, 0), capacity)
+  expect report.cutoffs == Cutoffs.of(none, 0.7)
+  expect report.accept_errors == Errors { rate: 0.0125, bound: 0.104966 }
+  expect report.review_chance == review_chance and report.load == load
+}
+
+const two_doubtful_scores: List<(F64, Int, Int)> = [
+  (0.9, 400, 0),
+  (0.7, 96, 4),
+  (0.3, 4, 96),
+  (0.1, 0, 400),
+]
+
+test "the region that's further over its target hands back first, or acceptance on a tie" {
+  (targets, cutoffs): ((Share, Share), Cutoffs?) = each(
+    ((0.01, 0.02), Cutoffs.of(0.3, 0.9)),
+    ((0.01, 0.01), Cutoffs.of(0.3, 0.9)),
+    ((0.02, 0.01), Cutoffs.of(0.1, 0.7)),
+  )
+  report = report_in_conflict(two_doubtful_scores, targets, capacity: 0.15)
+  expect report.cutoffs == cutoffs and report.load == 0.145
+}
+
+test "both regions hand scores back if there's room" {
+  report = report_in_conflict(two_doubtful_scores, (0.01, 0.02), capacity: 0.25)
+  expect report.cutoffs == Cutoffs.of(0.1, 0.9) and report.load == 0.24
+}
+
+test "a region whose bound meets its target hands nothing back" {
+  report = report_in_conflict(two_doubtful_scores, (0.01, 0.15), capacity: 0.25)
+  expect report.cutoffs == Cutoffs.of(0.3, 0.9) and report.load == 0.145
+  expect report.reject_errors.bound == 0.143749 and report.conflict?.needed == 0.525
+}
+
 test "the regions go back within their targets when there's room again" {
   var tuner = with_doubtful_items(Policy { ..usual, capacity: 0.4, priority: :capacity })
   _ = tuner.retune()
