@@ -254,11 +254,34 @@ fn Run.pairs(self, before: Cutoffs) -> List<Choice> {
   pairs
 }
 
+// Returns the cutoffs that narrow just this side's region, and fit with nothing deferred.
+fn Run.narrowings(self, side: Verdict, before: Cutoffs, from: Cutoffs) -> List<Cutoffs> {
+  edge = from.cutoff(side) else return []
+  @choices(side, before.cutoff(side))
+    .filter(choice => not reaches(side, choice.cutoff, edge))
+    .filter_map(choice => match side {
+      :accept => Cutoffs.of(from.reject_up_to, choice.cutoff)
+      :reject => Cutoffs.of(choice.cutoff, from.accept_from)
+    })
+    .filter(cutoffs => @load_at(cutoffs, 1) <= @tuner.policy.capacity)
+}
+
+fn Run.is_over_target(self, side: Verdict, cutoffs: Cutoffs) -> Bool {
+  @modeled(side, cutoffs.cutoff(side)).bound > @tuner.policy.error_target(side)
+}
+
 // Tries every pair of cutoffs, and expects that none would have been a better answer.
 fn Run.check_choice(self, before: Cutoffs, report: Report) {
   capacity = @tuner.policy.capacity
   expect report.accept_errors.bound == @modeled(:accept, report.cutoffs.accept_from).bound
   expect report.reject_errors.bound == @modeled(:reject, report.cutoffs.reject_up_to).bound
+
+  // No region is over its target while reviewers have room for a narrower one.
+  for side in Verdict.all {
+    if @is_over_target(side, report.cutoffs) {
+      expect @narrowings(side, before, report.cutoffs).is_empty()
+    }
+  }
 
   pairs = @pairs(before)
   chosen =

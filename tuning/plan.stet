@@ -117,6 +117,43 @@ pub spec fn defers_least(report: Report, items: [Item], policy: Policy) -> Bool 
     ) > policy.capacity.units
 }
 
+// Nor are they left idle while a region is over its target: no narrower candidate for it would fit
+// the capacity with nothing deferred.
+pub spec fn spares_no_review(
+  report: Report,
+  current: Cutoffs,
+  items: Deque<Item>,
+  policy: Policy,
+) -> Bool {
+  accepts =
+    candidates_in(:accept, current.accept_from, items, policy).map(candidate => candidate.cutoff)
+  rejects =
+    candidates_in(:reject, current.reject_up_to, items, policy).map(candidate => candidate.cutoff)
+  (report.accept_errors.bound <= policy.accept_error_target
+      or cannot_narrow(:accept, accepts, report.cutoffs, items.items(), policy))
+    and (report.reject_errors.bound <= policy.reject_error_target
+      or cannot_narrow(:reject, rejects, report.cutoffs, items.items(), policy))
+}
+
+spec fn cannot_narrow(
+  side: Verdict,
+  candidates: [Score?],
+  cutoffs: Cutoffs,
+  items: [Item],
+  policy: Policy,
+) -> Bool {
+  opaque
+
+  every candidate in candidates {
+    load = match side {
+      :accept => load_at(cutoffs.reject_up_to, candidate, 1, items, policy)
+      :reject => load_at(candidate, cutoffs.accept_from, 1, items, policy)
+    }
+
+    not widens(side, candidate, cutoffs.cutoff(side)) or load > policy.capacity.units
+  }
+}
+
 // A conflict is reported only if no candidate cutoffs that are on target fit the capacity. It gives
 // the lowest load that any of them has.
 pub spec fn is_real(
@@ -197,6 +234,7 @@ pub fn plan(items: Deque<Item>, current: Cutoffs, policy: Policy) -> Report {
   claim result.keeps_priority(policy)
   claim describes(result, items.items(), policy)
   claim defers_least(result, items.items(), policy)
+  claim spares_no_review(result, current, items, policy)
   claim if result.conflict is some(conflict) { is_real(conflict, current, items, policy) }
   claim is_backed_move(current, result.cutoffs, items.items(), policy.min_verdicts)
 
