@@ -93,11 +93,11 @@ fn Run.is_overdue(self, at: Int) -> Bool {
 }
 
 // Returns the weighted error rate of a region, as the README defines it.
-fn Run.error_rate(self, side: Verdict) -> F64? {
+fn Run.error_rate(self, side: Verdict, cutoffs: Cutoffs) -> F64? {
   var right = 0.0, wrong = 0.0, is_held = false
   for at, item in @log {
     if item.ticket is not none and item.verdict is none and not @is_overdue(at) { is_held = true }
-    if not holds(@tuner.cutoffs, side, item.score) { continue }
+    if not holds(cutoffs, side, item.score) { continue }
     if item.verdict == side and not is_held { right += 1.0 / item.chance }
     if @is_overdue(at) or (item.verdict is some(given) and given != side) {
       wrong += 1.0 / item.chance
@@ -135,7 +135,7 @@ fn Run.check_region(
     expect 2 * tickets.count(item => item.verdict == side) >= tickets.size
   }
 
-  if @error_rate(side) is some(rate) {
+  if @error_rate(side, @tuner.cutoffs) is some(rate) {
     expect errors.rate is some(reported)
       and (float_of(reported) - rate).abs() < 2e-6
       and reported <= errors.bound
@@ -270,6 +270,22 @@ fn Run.is_over_target(self, side: Verdict, cutoffs: Cutoffs) -> Bool {
   @modeled(side, cutoffs.cutoff(side)).bound > @tuner.policy.error_target(side)
 }
 
+fn Run.handed_back(self, side: Verdict, before: Cutoffs, from: Cutoffs) -> Cutoffs {
+  if not @is_over_target(side, from) { return from }
+
+  // The narrowest is the one that can't narrow again.
+  @narrowings(side, before, from).first_where(to => @narrowings(side, before, to).is_empty())
+    else from
+}
+
+// Returns the side whose error rate is the larger multiple of its target. The tuner rounds a rate
+// up to a millionth, so either may go first if they're as near as that.
+fn Run.first_sides(self, cutoffs: Cutoffs) -> List<Verdict> {
+  lead = (@error_rate(:accept, cutoffs) else 0.0) * float_of(@tuner.policy.reject_error_target)
+    - (@error_rate(:reject, cutoffs) else 0.0) * float_of(@tuner.policy.accept_error_target)
+  if lead > 2e-6 { [:accept] } else if lead < -2e-6 { [:reject] } else { [:accept, :reject] }
+}
+
 // Tries every pair of cutoffs, and expects that none would have been a better answer.
 fn Run.check_choice(self, before: Cutoffs, report: Report) {
   capacity = @tuner.policy.capacity
@@ -301,7 +317,12 @@ fn Run.check_choice(self, before: Cutoffs, report: Report) {
   // Capacity comes first. The tuner stretches a target in millionths, so a smaller gain is a tie.
   expect pairs.all(pair => max(pair.load, capacity) >= chosen.load)
   rivals = pairs.filter(pair => pair.load <= max(chosen.load, capacity))
-  expect rivals.all(pair => pair.overshoot >= chosen.overshoot - 1e-6)
+  stretched = rivals.filter(least => rivals.all(pair => pair.overshoot >= least.overshoot - 1e-6))
+  expect stretched.any(pair => @first_sides(pair.cutoffs).any(first => {
+    second: Verdict = if first is :accept { :reject } else { :accept }
+    @handed_back(second, before, @handed_back(first, before, pair.cutoffs)) == report.cutoffs
+  }))
+
   expect report.review_chance == 1
     or @load_at(report.cutoffs, Share.units(report.review_chance.units + 1)) > capacity
 }

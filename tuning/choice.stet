@@ -98,6 +98,39 @@ pub fn stretched_pair(options: Options, targets: Limits, needed: Size) -> Pair {
   best_pair(options, Limits { accept, reject }, needed)
 }
 
+// A wider region has more verdicts, so stretching by the bound can cover more than it has to. This
+// hands the spare scores back to the reviewers, from each region that's over its target. The one
+// whose error rate is the larger multiple of its target goes first.
+pub fn handed_back(options: Options, pair: Pair, targets: Limits, needed: Size) -> Pair {
+  proved require options.are_in_order() and pair.is_from(options)
+
+  claim result.is_from(options) and result.has_none_to_spare(options, targets, needed)
+  claim not widens(:accept, pair.accept.cutoff, result.accept.cutoff)
+    and not widens(:reject, pair.reject.cutoff, result.reject.cutoff)
+  claim if pair.covered() >= needed { result.covered() >= needed } else { identical(result, pair) }
+  claim pair.accept.error_bound.units > targets.accept or identical(result.accept, pair.accept)
+  claim pair.reject.error_bound.units > targets.reject or identical(result.reject, pair.reject)
+
+  if pair.accept.rate_units() * targets.reject >= pair.reject.rate_units() * targets.accept {
+    accept = narrowed(options.accept, pair.accept, targets.accept, needed - pair.reject.covered)
+    reject = narrowed(options.reject, pair.reject, targets.reject, needed - accept.covered)
+    Pair { accept, reject }
+  } else {
+    reject = narrowed(options.reject, pair.reject, targets.reject, needed - pair.accept.covered)
+    accept = narrowed(options.accept, pair.accept, targets.accept, needed - reject.covered)
+    Pair { accept, reject }
+  }
+}
+
+// Returns the narrowest option that covers the needed items, unless the chosen one meets its target
+// or is already short of them.
+fn narrowed(side: [Option], chosen: Option, target: Size, needed: Int) -> Option {
+  if chosen.error_bound.units <= target or chosen.covered < needed { return chosen }
+  side.first_where(option => option.covered >= needed) else panic("the chosen option covers them")
+}
+
+fn Option.rate_units(self) -> Int { @error_rate?.units else 0 }
+
 fn reaches(options: Options, limits: Limits, goal: Size) -> Bool {
   proved require options.start_closed()
 
@@ -166,6 +199,20 @@ pub spec fn is_no_better(
 
 spec fn are_ruled_out(rejects: [Option], widest: Int, accept: Option, limits: Limits) -> Bool {
   every at, reject in rejects { at <= widest or not can_pair(accept, reject, limits) }
+}
+
+// Each region meets its target, or would leave the pair short of the needed items if it narrowed.
+pub spec fn Pair.has_none_to_spare(self, options: Options, targets: Limits, needed: Int) -> Bool {
+  (@accept.error_bound.units <= targets.accept
+      or is_narrowest(:accept, options.accept, @accept, needed - @reject.covered))
+    and (@reject.error_bound.units <= targets.reject
+      or is_narrowest(:reject, options.reject, @reject, needed - @accept.covered))
+}
+
+pub spec fn is_narrowest(side: Verdict, options: [Option], chosen: Option, needed: Int) -> Bool {
+  every option in options {
+    not widens(side, option.cutoff, chosen.cutoff) or option.covered < needed
+  }
 }
 
 pub spec fn Pair.is_from(self, options: Options) -> Bool {

@@ -84,6 +84,44 @@ test "the smallest target can be stretched, but a target of 0 can't" {
   expect stretched_pair(stretchable(), Limits { accept: 1, reject: 0 }, 1000).edges() == (none, 0.7)
 }
 
+// Returns the cutoffs after handing back from the widest pair, which has these error rates.
+fn edges_handed_back(
+  rates: (Share?, Share?),
+  needed: Size,
+  targets: Limits = one_percent,
+) -> (Score?, Score?) {
+  var options = stretchable()
+  options.accept[3].error_rate = rates.0
+  options.reject[3].error_rate = rates.1
+  widest = Pair { accept: options.accept[3], reject: options.reject[3] }
+  handed_back(options, widest, targets, needed).edges()
+}
+
+test "the first side hands back all that it can, and the other gets the room that's left" {
+  expect edges_handed_back((0.03, 0.02), 210) == (0.2, 0.9)
+  expect edges_handed_back((0.02, 0.03), 210) == (0.1, 0.8)
+  expect edges_handed_back((0.03, 0.02), 211) == (0.3, 0.9)
+  expect edges_handed_back((0.03, 0.02), 120) == (0.3, none)
+}
+
+test "the order goes by each rate's multiple of its own target" {
+  targets = Limits { accept: 10_000, reject: 20_000 }
+  expect edges_handed_back((0.02, 0.04), 220, targets) == (0.3, 0.9)
+  expect edges_handed_back((0.02, 0.040001), 220, targets) == (0.1, 0.7)
+}
+
+test "a rate of none counts as 0" {
+  expect edges_handed_back((none, 0.000001), 220) == (0.1, 0.7)
+  expect edges_handed_back((none, 0), 220) == (0.3, 0.9)
+  expect edges_handed_back((0, none), 220) == (0.3, 0.9)
+}
+
+test "a side that just meets its target stays, and both do if items have to be deferred" {
+  expect edges_handed_back((0.05, 0.02), 200, Limits { accept: 60_000, reject: 39_999 })
+    == (0.1, 0.7)
+  expect edges_handed_back((0.03, 0.02), 241) == (0.3, 0.7)
+}
+
 // What one more score adds to each side's region.
 data Level { accept_bound: Small, reject_bound: Small, items: Small }
 type Small = Int where 0 <= it <= 5

@@ -4,8 +4,8 @@ part proofs/plan
 
 import ./candidates { Candidate, candidates_for, in_order, tally_within }
 import ./choice {
-  Limits, Option, Options, Pair, best_pair, is_in_order, is_no_better, starts_closed,
-  stretched_pair,
+  Limits, Option, Options, Pair, best_pair, handed_back, is_in_order, is_narrowest, is_no_better,
+  starts_closed, stretched_pair,
 }
 import ./cutoffs { Cutoffs, Score, Verdict, are_apart, covers, widens }
 import ./evidence {
@@ -257,7 +257,12 @@ pub fn plan(items: Deque<Item>, current: Cutoffs, policy: Policy) -> Report {
 
   must_cut_review = conflict is not none and policy.priority is :capacity
 
-  pair = if must_cut_review { stretched_pair(options, targets, needed) } else { on_target }
+  pair = if must_cut_review {
+    handed_back(options, stretched_pair(options, targets, needed), targets, needed)
+  } else {
+    on_target
+  }
+
   cutoffs = cutoffs_of(pair)
   traffic = Traffic.of(latest, cutoffs)
   review_chance: Chance = if must_cut_review {
@@ -267,6 +272,7 @@ pub fn plan(items: Deque<Item>, current: Cutoffs, policy: Policy) -> Report {
   }
 
   proof load_is_exact(cutoffs, review_chance, items.items(), latest, policy)
+  proof narrower_is_over(options, pair, cutoffs, needed, items.items(), latest, policy)
   Report {
     cutoffs,
     accept_errors: errors_of(pair.accept),

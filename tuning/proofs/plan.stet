@@ -147,3 +147,73 @@ proof fn least_load(
   prove options.accept.map(option => option.cutoff).has(best.accept.cutoff)
   prove options.reject.map(option => option.cutoff).has(best.reject.cutoff)
 }
+
+// A pair that doesn't cover the needed items is over capacity.
+proof fn short_pair_is_over(
+  accept: Option,
+  reject: Option,
+  needed: Int,
+  items: [Item],
+  scores: [Score],
+  policy: Policy,
+) {
+  require are_latest(scores, items, policy), are_apart(reject.cutoff, accept.cutoff)
+  require is_counted(:accept, accept, scores), is_counted(:reject, reject, scores)
+  require is_fewest(needed, scores.size, policy), accept.covered + reject.covered < needed
+
+  claim load_at(reject.cutoff, accept.cutoff, 1, items, policy) > policy.capacity.units
+
+  load_by_cover(accept, reject, items, scores, policy)
+  prove sent_with(accept.covered + reject.covered, scores.size, policy)
+    > scores.size * policy.capacity.units
+}
+
+// No fewer automatic decisions than this would fit the capacity.
+spec fn is_fewest(needed: Int, total: Int, policy: Policy) -> Bool {
+  needed <= total and every automatic in 0..needed {
+    sent_with(automatic, total, policy) > total * policy.capacity.units
+  }
+}
+
+proof fn narrower_is_over(
+  options: Options,
+  pair: Pair,
+  cutoffs: Cutoffs,
+  needed: Int,
+  items: [Item],
+  scores: [Score],
+  policy: Policy,
+) {
+  require are_latest(scores, items, policy), pair.is_from(options)
+  require identical(cutoffs.accept_from, pair.accept.cutoff),
+    identical(cutoffs.reject_up_to, pair.reject.cutoff)
+  require every option in options.accept { is_counted(:accept, option, scores) }
+  require every option in options.reject { is_counted(:reject, option, scores) }
+  require is_fewest(needed, scores.size, policy)
+
+  claim if is_narrowest(:accept, options.accept, pair.accept, needed - pair.reject.covered) {
+    cannot_narrow(:accept, options.accept.map(option => option.cutoff), cutoffs, items, policy)
+  }
+
+  claim if is_narrowest(:reject, options.reject, pair.reject, needed - pair.accept.covered) {
+    cannot_narrow(:reject, options.reject.map(option => option.cutoff), cutoffs, items, policy)
+  }
+
+  prove every accept in options.accept {
+    if widens(:accept, accept.cutoff, pair.accept.cutoff)
+        and accept.covered + pair.reject.covered < needed {
+      load_at(pair.reject.cutoff, accept.cutoff, 1, items, policy) > policy.capacity.units
+    }
+  } by {
+    short_pair_is_over(accept, pair.reject, needed, items, scores, policy)
+  }
+
+  prove every reject in options.reject {
+    if widens(:reject, reject.cutoff, pair.reject.cutoff)
+        and pair.accept.covered + reject.covered < needed {
+      load_at(reject.cutoff, pair.accept.cutoff, 1, items, policy) > policy.capacity.units
+    }
+  } by {
+    short_pair_is_over(pair.accept, reject, needed, items, scores, policy)
+  }
+}
