@@ -38,5 +38,17 @@ fn main() -> u8 {
     if not (0.718 <= accept_from <= 0.8 and 0.2 <= reject_up_to <= 0.282) { return 1 }
   }
 
-  0
+  // These targets need more review than there is, and what's spare is handed back to the reviewers.
+  started = Clock.monotonic()
+  report = moderator.set_policy(Policy {
+    ..policy,
+    accept_error_target: 0.001,
+    reject_error_target: 0.001,
+    capacity: 0.2,
+    priority: :capacity,
+  })
+
+  Console.print("a load of {report.load}, in {Clock.monotonic() - started}")
+  if report.conflict is none or report.review_chance < 1 { return 1 }
+  if 0.199 <= report.load <= 0.2 { 0 } else { 1 }
 }
