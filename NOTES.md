@@ -1,13 +1,8 @@
 # Notes
 
 ## Open questions about the spec
-- **May a region widen into scores where it's mostly wrong, if its target has room?** It's taken that it may not, since those scores aren't backed. So a conflict can be reported, or items deferred, where the targets alone would allow an automatic decision. The alternative lets in most of a rare kind of spam.
-- **May a step cross scores that no ticket has had?** It may, since scores have no scale by which a gap is large. From 0.9, 29 acceptances at 0.89 and one at 0.1 move the cutoff to 0.1. Stopping a whole step short of the last verdict would prevent that, and would ask for more review.
-- **With capacity first, should the errors have a ceiling?** They have none. If the scorer turns upside down, the regions stay open and most decisions are wrong for a while, with a conflict reported. Past a ceiling, items could be deferred instead.
-- **How soon must the cutoffs follow a drift?** Every item in the window counts alike, so a region can be far over its target on new items for most of a window while its bound says that it isn't. Also checking the latest verdicts by themselves would react sooner, with more false alarms.
-- **What is an error target a share of?** It's taken as a share of the region's own decisions: a target of 1% for acceptance means that at most 1% of the automatically accepted items should have been rejected. It isn't a share of all the bad items.
-- **What if capacity comes first, but the verdicts don't back regions that are wide enough?** The rule about enough verdicts wins. Reviewers get a random share of the review region that fits their capacity, and the rest is handed back undecided.
-- **What about an item that was sent to a reviewer and never came back?** Once it's overdue, it counts as an error for either region. That's the safe reading, but reviewers who drop 2% of their work make a 1% target unreachable.
+- **Should a region hand back part of a step that it has just taken?** It doesn't, since a cutoff partway through a step isn't a candidate until the next retune, when it's inside the region. So a second retune with no new verdicts can narrow it further. Trying those cutoffs at once would use the room sooner, but a region could then widen on fewer than `min_verdicts`.
+- **Should a bare number be trusted for an item from an earlier version's save?** It is, since those tickets have to be answerable. If that version had already issued the number twice, after a crash, nothing can tell the two apart, and rule 8 can't be kept for it. This ends when those items leave the window.
 
 ## Rules that must always hold
 1. No score is both accepted and rejected automatically.
@@ -21,6 +16,12 @@
 9. With capacity first, no region is over its target while a narrower candidate for it would still fit my capacity with nothing deferred.
 
 ## Other rules that a user would notice
+- A region doesn't widen into scores where it's mostly wrong, even if its target has room. So a conflict can be reported, or items deferred, where the targets alone would allow an automatic decision.
+- A step may cross scores that no ticket has had.
+- With capacity first, errors have no ceiling, and the excess is deferred if too few scores are backed.
+- Every item in the window counts alike, however old it is.
+- A target is a share of the region's own decisions, and not of all the bad or good items.
+- An overdue ticket counts as an error for either region, so reviewers who drop 2% of their work make a 1% target unreachable.
 - The cutoffs move only in `retune` and `set_policy`, and not as each verdict is recorded.
 - Infinite scores are allowed, and 0.0 and -0.0 are the same score.
 - An automatic region has no outer end, so it also takes scores that are more extreme than any seen so far.

@@ -184,8 +184,7 @@ test "with capacity first, scores that reviewers rejected are deferred, and not 
   expect report.cutoffs.accept_from == 0.9 and report.review_chance < 1 and report.load <= 0.3
 }
 
-// README.md gives this case, under "Where the proofs stop", and NOTES.md has it as an open
-// question.
+// README.md gives this case, under "Where the proofs stop".
 test "a step with enough verdicts can cross scores that no ticket has had" {
   (near, cutoff) = each((29, 0.1), (28, 0.9))
   var tuner = with_stray_verdict(near)
