@@ -181,7 +181,7 @@ pub fn Tuner.retune(edit self) -> Report {
   claim identical(@cutoffs, result.cutoffs) and @review_chance == result.review_chance
   claim result.keeps_priority(@policy) and plan.describes(result, @history.items.items(), @policy)
   claim plan.defers_least(result, @history.items.items(), @policy)
-  claim plan.spares_no_review(result, old @cutoffs, @history.items, @policy)
+  claim plan.hands_back_enough(result, old @cutoffs, @history.items, @policy)
   claim if result.conflict is some(conflict) {
     plan.is_real(conflict, old @cutoffs, @history.items, @policy)
   }
@@ -205,7 +205,7 @@ pub fn Tuner.set_policy(edit self, policy: Policy) -> Report fails PolicyError {
       and result.keeps_priority(policy)
       and plan.describes(result, @history.items.items(), policy)
       and plan.defers_least(result, @history.items.items(), policy)
-      and plan.spares_no_review(result, old @cutoffs, @history.items, policy)
+      and plan.hands_back_enough(result, old @cutoffs, @history.items, policy)
   }
 
   claim if succeeds and result.conflict is some(conflict) {

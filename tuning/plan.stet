@@ -119,7 +119,7 @@ pub spec fn defers_least(report: Report, items: [Item], policy: Policy) -> Bool 
 
 // Nor are they left idle while a region is over its target: no narrower candidate for it would fit
 // the capacity with nothing deferred.
-pub spec fn spares_no_review(
+pub spec fn hands_back_enough(
   report: Report,
   current: Cutoffs,
   items: Deque<Item>,
@@ -234,7 +234,7 @@ pub fn plan(items: Deque<Item>, current: Cutoffs, policy: Policy) -> Report {
   claim result.keeps_priority(policy)
   claim describes(result, items.items(), policy)
   claim defers_least(result, items.items(), policy)
-  claim spares_no_review(result, current, items, policy)
+  claim hands_back_enough(result, current, items, policy)
   claim if result.conflict is some(conflict) { is_real(conflict, current, items, policy) }
   claim is_backed_move(current, result.cutoffs, items.items(), policy.min_verdicts)
 

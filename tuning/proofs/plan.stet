@@ -164,8 +164,6 @@ proof fn short_pair_is_over(
   claim load_at(reject.cutoff, accept.cutoff, 1, items, policy) > policy.capacity.units
 
   load_by_cover(accept, reject, items, scores, policy)
-  prove sent_with(accept.covered + reject.covered, scores.size, policy)
-    > scores.size * policy.capacity.units
 }
 
 // No fewer automatic decisions than this would fit the capacity.
