@@ -1,8 +1,7 @@
 # Notes
 
 ## Open questions about the spec
-- **Should a region hand back part of a step that it has just taken?** It doesn't, since a cutoff partway through a step isn't a candidate until the next retune, when it's inside the region. So a second retune with no new verdicts can narrow it further. Trying those cutoffs at once would use the room sooner, but a region could then widen on fewer than `min_verdicts`.
-- **Should a bare number be trusted for an item from an earlier version's save?** It is, since those tickets have to be answerable. If that version had already issued the number twice, after a crash, nothing can tell the two apart, and rule 8 can't be kept for it. This ends when those items leave the window.
+- **Do the recent items count toward making an older ticket overdue, in the bound on the older items alone?** They do, since a ticket is overdue once `patience` more items have been submitted. So an older ticket counts there just as it does in a report. If they didn't, a region that was already known to be bad from its overdue tickets could be reported as having drifted.
 
 ## Rules that must always hold
 1. No score is both accepted and rejected automatically.
@@ -14,6 +13,9 @@
 7. The priority that I declared is kept: either no region is over its error target, or the planned review fits my capacity.
 8. A reviewer's verdict on one score never counts for an item with another score, even after I load an older save.
 9. With capacity first, no region is over its target while a narrower candidate for it would still fit my capacity with nothing deferred.
+10. Once an item is dropped as stale, it never counts toward an error rate, a bound or a widening. Rules 4 and 7 are judged on the items that are left.
+11. A retune drops items as stale just when it reports drift, and never drops a recent one.
+12. An unanswered ticket is never a sign of drift.
 
 ## Other rules that a user would notice
 - A region doesn't widen into scores where it's mostly wrong, even if its target has room. So a conflict can be reported, or items deferred, where the targets alone would allow an automatic decision.
@@ -22,15 +24,20 @@
 - Every item in the window counts alike, however old it is.
 - A target is a share of the region's own decisions, and not of all the bad or good items.
 - An overdue ticket counts as an error for either region, so reviewers who drop 2% of their work make a 1% target unreachable.
-- The cutoffs move only in `retune` and `set_policy`, and not as each verdict is recorded.
+- The cutoffs move only in `retune`, `set_policy` and `start_over`, and not as each verdict is recorded.
 - Infinite scores are allowed, and 0.0 and -0.0 are the same score.
 - An automatic region has no outer end, so it also takes scores that are more extreme than any seen so far.
 - In a step of widening, an agreeing verdict that doesn't count yet is treated like an unanswered ticket. Tickets are counted there without their weights.
 - If both regions could take the same scores, the cutoffs that get the most decisions right are chosen, among those that fit the capacity.
 - With capacity first, both targets are stretched by the same factor, and then each is pulled back as far as the capacity allows, acceptance first. Scores are handed back after that.
 - The order of handing back goes by error rates as a report gives them, rounded up to a millionth. A rate of none counts as 0.
+- A region doesn't hand back part of a step that it has just taken, since a cutoff partway through a step isn't a candidate until the next retune. So a second retune with no new verdicts can narrow it further.
 - A deferred item has no ticket, and the tuner doesn't keep it for later. The caller may hold it, or submit it again.
-- With no items yet, the forecast assumes that everything needs review, so the first reports show a conflict unless the capacity is 1.
+- With no items, as at first or after starting over, the forecast assumes that everything needs review, so the first reports show a conflict unless the capacity is 1.
 - Lowering `audit_share` can close a region at once, since its evidence is counted as if it had been audited at that share.
 - A ticket doesn't name its tuner, so another tuner takes it if that has a ticket at the same place for an equal score.
+- A bare number is trusted for an item from an earlier version's save. If that version had already issued the number twice, after a crash, nothing can tell the two apart, and rule 8 isn't kept for it until the item leaves the window.
+- A region's recent tickets are all those whose scores it holds at the check, even if they were issued for review before it held them.
+- The share of recent tickets that disagreed is rounded up to a millionth, as an error rate is.
+- A policy change checks for drift under the new policy. If its window is smaller, the items that no longer fit leave first, and aren't counted as stale.
 - The audit draws follow from the seed's low 64 bits, by a generator that isn't cryptographic.
