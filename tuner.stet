@@ -230,3 +230,23 @@ pub fn Tuner.set_policy(edit self, policy: Policy) -> Report fails PolicyError {
   @history.keep_latest(policy.window)
   @retune()
 }
+
+// Drops every item and closes both regions, as when the scorer has been replaced. The policy stays,
+// and the draws and the tickets' numbers carry on, so every earlier ticket has expired.
+pub fn Tuner.start_over(edit self) -> Report {
+  claim @history.items.size == 0 and result.dropped == old @history.items.size
+  claim @history.submitted() == (old @history).submitted()
+  claim @history.first_scored() == (old @history).first_scored()
+  claim @policy == old @policy and identical(@rng, old @rng)
+
+  // The report is a new tuner's, whatever came before.
+  claim @cutoffs == Cutoffs.closed() and result.cutoffs == Cutoffs.closed()
+  claim @review_chance == if @policy.priority is :capacity { @policy.capacity } else { 1 }
+  claim result.review_chance == @review_chance and result.load == @review_chance
+  claim result.keeps_priority(@policy) and plan.describes(result, @history.items.items(), @policy)
+
+  dropped = @history.items.size
+  @history.keep_latest(0)
+  @cutoffs = Cutoffs.closed()
+  Report { ..@retune(), dropped }
+}

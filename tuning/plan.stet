@@ -38,6 +38,9 @@ pub data Report {
 
   // How many tickets are overdue. Each counts as an error until it's answered.
   overdue: Size,
+
+  // How many items this call dropped from the window as stale.
+  dropped: Size = 0,
 }
 
 // Whichever of the error targets and the capacity comes first is kept, and the other is given up

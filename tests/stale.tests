@@ -1,0 +1,81 @@
+// Drops the items whose verdicts can't be trusted any more.
+import bytes
+import tuner { Conflict, Cutoffs, Policy, Report, Ticket, Tuner, Verdict }
+
+// Every item gets a ticket, so any seed will do.
+const usual = Policy {
+  accept_error_target: 0.1,
+  reject_error_target: 0.1,
+  capacity: 1,
+  priority: :error_targets,
+  audit_share: 1,
+}
+
+// A tuner, and all the tickets that it has issued.
+data Desk { tuner: Tuner, tickets: List<Ticket> = [] }
+
+// Submits some items, and has a reviewer give this verdict on each, if there is a verdict.
+fn Desk.feed(edit self, count: Int, score: F64, verdict: Verdict?) {
+  for _ in 0..count {
+    :audit(_, ticket) | :review(ticket) = @tuner.submit(score) else panic("every item is sent")
+    @tickets.push(ticket)
+    if verdict is some(given) { @tuner.record(ticket, given) }
+  }
+}
+
+fn Desk.save_and_load(edit self) {
+  @tuner = bytes.try_decode<Tuner>(bytes.encode(@tuner)) else panic("it was just saved")
+}
+
+// Expects that this many of the first tickets have expired, and that the rest can be answered.
+fn Desk.expect_expired(self, count: Int) {
+  var tried = copy @tuner
+  for ticket in @tickets[..count] { expect tried.record(ticket, :accept) fails :expired }
+  for ticket in @tickets[count..] { expect tried.record(ticket, :accept) succeeds }
+}
+
+// Has seen 1,000 good items at 0.9 and then 1,000 bad ones at 0.1, and has opened both regions.
+fn started(policy: Policy = usual) -> Desk {
+  var desk = Desk { tuner: Tuner.new(policy, 1) }
+  desk.feed(1000, 0.9, :accept)
+  desk.feed(1000, 0.1, :reject)
+  report = desk.tuner.retune()
+  expect report.cutoffs == Cutoffs.of(0.1, 0.9) and report.dropped == 0
+  desk
+}
+
+fn first_report(policy: Policy) -> Report {
+  var fresh = Tuner.new(policy, 2)
+  fresh.retune()
+}
+
+test "starting over drops every item, and the tickets' numbers carry on" {
+  policy = usual
+  var desk = started(policy)
+  report = desk.tuner.start_over()
+  expect report == Report { ..first_report(policy), dropped: 2000 }
+  expect report.cutoffs == Cutoffs.closed() and report.load == 1
+
+  desk.save_and_load()
+  expect desk.tuner.policy == policy and desk.tuner.retune() == first_report(policy)
+  expect desk.tuner.submit(0.9) is :review(ticket) and ticket.number == 2000
+  desk.expect_expired(2000)
+}
+
+test "with capacity first, starting over defers what reviewers have no room for" {
+  policy = Policy { ..usual, capacity: 0.25, priority: :capacity, audit_share: 0.05 }
+  var desk = if each(false, true) { started() } else { Desk { tuner: Tuner.new(usual, 1) } }
+  _ = desk.tuner.set_policy(policy)
+  report = desk.tuner.start_over()
+  expect report == Report { ..first_report(policy), dropped: desk.tickets.size }
+  expect report.review_chance == 0.25 and report.load == 0.25
+  expect report.conflict == Conflict { needed: 1, available: 0.25 }
+}
+
+test "starting over doesn't restart the draws" {
+  var kept = Tuner.new(Policy { ..usual, capacity: 0.5, priority: :capacity, audit_share: 0.5 }, 1)
+  for _ in 0..10 { _ = kept.submit(0.5) }
+  var cleared = copy kept
+  expect cleared.start_over().dropped == 10
+  for _ in 0..100 { expect cleared.submit(0.5) == kept.submit(0.5) }
+}
