@@ -1,5 +1,6 @@
 // Drops the items whose verdicts can't be trusted any more.
 import bytes
+import codec
 import tuner { Conflict, Cutoffs, Policy, Report, Ticket, Tuner, Verdict }
 
 // Every item gets a ticket, so any seed will do.
@@ -9,6 +10,7 @@ const usual = Policy {
   capacity: 1,
   priority: :error_targets,
   audit_share: 1,
+  recent_window: 200,
 }
 
 // A tuner, and all the tickets that it has issued.
@@ -50,7 +52,7 @@ fn first_report(policy: Policy) -> Report {
 }
 
 test "starting over drops every item, and the tickets' numbers carry on" {
-  policy = usual
+  policy = Policy { ..usual, recent_window: each(200, none) }
   var desk = started(policy)
   report = desk.tuner.start_over()
   expect report == Report { ..first_report(policy), dropped: 2000 }
@@ -78,4 +80,51 @@ test "starting over doesn't restart the draws" {
   var cleared = copy kept
   expect cleared.start_over().dropped == 10
   for _ in 0..100 { expect cleared.submit(0.5) == kept.submit(0.5) }
+}
+
+test "a recent window has to be shorter than the window" {
+  too_long = Policy { ..usual, window: 100_000, recent_window: each(100_000, 100_001) }
+  expect Tuner.new(too_long, 1) fails :recent_window_exceeds_window
+
+  var desk = started()
+  before = bytes.encode(desk.tuner)
+  expect desk.tuner.set_policy(too_long) fails :recent_window_exceeds_window
+  expect bytes.encode(desk.tuner) == before
+
+  longest = Policy { ..too_long, recent_window: 99_999 }
+  expect Tuner.new(longest, 1) succeeds
+  expect desk.tuner.set_policy(longest) succeeds
+}
+
+fn from_hex(hex: Str) -> List<u8> { codec.from_hex(hex) else panic("it's hex") }
+
+// The version before `recent_window` saved this, and its first and last tickets. After the start,
+// it had 160 more items accepted at 0.9, and then 40 rejected.
+fn old_save() -> Desk {
+  head =
+    "85a20d0312bf3468baaecb641f60c6d64996eff02e1f96d37a922720450e1fe3c755fa15ab0cad1f89b2edaeda"
+      + "158f4a1a40420f8aaf16891874293b52ed77e388489491a5aef987fe1aa08601c072261a40420f181ec02b9d19"
+      + "10271aa086011a40420f1aa0860119d0078278a885b7e2cdccccccccccec3fe29a9999999999b93f83f60936cb"
+      + "82fab99808035334ba42b650"
+  hex = head
+    + "1a40420fe2cdccccccccccec3fc1dee8c00d76".repeat(1000)
+    + "1a40420fe29a9999999999b93fc1dee8c0f24f".repeat(1000)
+    + "1a40420fe2cdccccccccccec3fc1dee8c00d76".repeat(160)
+    + "1a40420fe2cdccccccccccec3fc1dee8c0f24f".repeat(40)
+    + "00199808"
+  Desk {
+    tuner: bytes.try_decode<Tuner>(from_hex(hex)) else panic("it's a whole save"),
+    tickets: ["82e902766b1fcdccccccccccec3f00", "82e902766b1fcdccccccccccec3f199708"].map(
+      stored => bytes.try_decode<Ticket>(from_hex(stored)) else panic("it's a whole ticket")
+    ),
+  }
+}
+
+test "an earlier save loads with no recent window, and its tickets can be answered" {
+  var desk = old_save()
+  expect desk.tuner.policy == Policy { ..usual, recent_window: none }
+  report = desk.tuner.retune()
+  expect report.dropped == 0 and report.cutoffs == Cutoffs.of(0.1, 0.9)
+  expect report.accept_errors.rate == 0.033334
+  desk.expect_expired(0)
 }

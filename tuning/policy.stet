@@ -47,9 +47,16 @@ pub data Policy {
 
   // A ticket is overdue once this many later items have been submitted.
   patience: Size = 10_000,
+
+  // How many of the window's latest items are checked for drift. With none, there's no check.
+  recent_window: Count? = none,
 }
 
-pub type PolicyError = no_audits | audits_exceed_capacity | patience_exceeds_window
+pub type PolicyError =
+  | no_audits
+  | audits_exceed_capacity
+  | patience_exceeds_window
+  | recent_window_exceeds_window
 
 pub PolicyError is Shown {
   fn text(self) -> Text {
@@ -57,13 +64,15 @@ pub PolicyError is Shown {
       :no_audits => "audit_share must be more than 0"
       :audits_exceed_capacity => "audit_share must not be more than capacity"
       :patience_exceeds_window => "patience must be less than window"
+      :recent_window_exceeds_window => "recent_window must be less than window"
     }
   }
 }
 
 // Returns what would stop a tuner from working under this policy, if anything would.
 pub fn Policy.problem(self) -> PolicyError? {
-  claim (result is none) == (0 < @audit_share <= @capacity and @patience < @window)
+  claim (result is none)
+    == (0 < @audit_share <= @capacity and @patience < @window and (@recent_window else 0) < @window)
 
   // Nothing would show that a region had gone bad.
   if @audit_share == 0 { return :no_audits }
@@ -73,6 +82,9 @@ pub fn Policy.problem(self) -> PolicyError? {
 
   // An unanswered ticket would be forgotten before it could count as an error.
   if @patience >= @window { return :patience_exceeds_window }
+
+  // There would be no older items to compare the recent ones with.
+  if @recent_window is some(recent) and recent >= @window { return :recent_window_exceeds_window }
   none
 }
 

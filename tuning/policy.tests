@@ -13,6 +13,7 @@ test "the defaults make a workable policy" {
 test "the defaults are the ones that the README gives" {
   expect usual.audit_share == 0.05 and usual.min_verdicts == 30 and usual.confidence is :p95
   expect usual.window == 100_000 and usual.load_window == 2000 and usual.patience == 10_000
+  expect usual.recent_window is none
 }
 
 test "audits are required, and have to fit the capacity" {
