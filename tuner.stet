@@ -9,6 +9,7 @@ pub module
 import bytes { Bytes }
 import random
 import ./tuning/cutoffs
+import ./tuning/drift
 import ./tuning/history { History, Item, latest }
 import ./tuning/plan
 import ./tuning/policy as policies
@@ -28,6 +29,7 @@ pub type Ticket = history.Ticket
 pub type TicketError = history.TicketError
 pub type Errors = plan.Errors
 pub type Conflict = plan.Conflict
+pub type DriftCheck = drift.DriftCheck
 pub type Report = plan.Report
 
 // What to do with an item.
@@ -189,10 +191,12 @@ pub fn Tuner.retune(edit self) -> Report {
   claim identical(self, Tuner { ..old self, cutoffs: @cutoffs, review_chance: @review_chance })
   claim plan.is_backed_move(old @cutoffs, @cutoffs, @history.items.items(), @policy.min_verdicts)
 
+  accept_drift = drift.check(:accept, @cutoffs, @history.items, @policy)
+  reject_drift = drift.check(:reject, @cutoffs, @history.items, @policy)
   report = plan.plan(@history.items, @cutoffs, @policy)
   @cutoffs = report.cutoffs
   @review_chance = report.review_chance
-  report
+  Report { ..report, accept_drift, reject_drift }
 }
 
 // Replaces the policy, as when the capacity changes, and retunes under it at once.

@@ -75,6 +75,20 @@ pub fn observe(items: Deque<Item>, side: Verdict, patience: Size) -> List<Observ
   observations
 }
 
+// The same for just the oldest items. The later ones still count toward making a ticket overdue.
+pub fn observe_oldest(
+  items: Deque<Item>,
+  count: Size,
+  side: Verdict,
+  patience: Size,
+) -> List<Observation> {
+  var tickets = 0
+  for at in 0..count { tickets += Int(items[at].review is not :not_asked) }
+  var observations = observe(items, side, patience)
+  observations.truncate(tickets)
+  observations
+}
+
 pub fn count_overdue(items: Deque<Item>, patience: Size) -> Size {
   claim result == range_list(0, items.size).count(at => is_overdue_at(items.items(), at, patience))
 

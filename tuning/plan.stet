@@ -8,6 +8,7 @@ import ./choice {
   starts_closed, stretched_pair,
 }
 import ./cutoffs { Cutoffs, Score, Verdict, are_apart, covers, widens }
+import ./drift { DriftCheck }
 import ./evidence {
   count_overdue, evidence_in, is_overdue_at, observe, tickets_between, verdicts_between,
 }
@@ -38,6 +39,10 @@ pub data Report {
 
   // How many tickets are overdue. Each counts as an error until it's answered.
   overdue: Size,
+
+  // Each is none if its region wasn't checked, because it was closed or there's no recent window.
+  accept_drift: DriftCheck? = none,
+  reject_drift: DriftCheck? = none,
 
   // How many items this call dropped from the window as stale.
   dropped: Size = 0,

@@ -79,9 +79,9 @@ pub fn Tally.error_bound(self, audit_share: Chance, confidence: Confidence) -> S
   share_above((corrected + z * z / 2.0 + spread) / (size + z * z))
 }
 
-fn weight_of(chance: Chance) -> F64 { F64(whole) / F64(chance.units) }
+pub fn weight_of(chance: Chance) -> F64 { F64(whole) / F64(chance.units) }
 
 // Rounds a rate up to a Share. A bound from a small sample can pass 1, which no true rate does.
-fn share_above(rate: F64) -> Share {
+pub fn share_above(rate: F64) -> Share {
   Share.units((min(rate, 1.0) * F64(whole)).ceil().to_int(0, whole) else panic("a rate is 0 to 1"))
 }
