@@ -178,7 +178,8 @@ pub fn Tuner.record(edit self, ticket: Ticket, verdict: Verdict) fails TicketErr
   @history.answer(ticket, verdict)
 }
 
-// Resets both cutoffs from the verdicts in the window.
+// Resets both cutoffs from the verdicts in the window. If a region has drifted, the older items are
+// dropped first.
 pub fn Tuner.retune(edit self) -> Report {
   claim identical(@cutoffs, result.cutoffs) and @review_chance == result.review_chance
   claim result.keeps_priority(@policy) and plan.describes(result, @history.items.items(), @policy)
@@ -188,15 +189,26 @@ pub fn Tuner.retune(edit self) -> Report {
     plan.is_real(conflict, old @cutoffs, @history.items, @policy)
   }
 
-  claim identical(self, Tuner { ..old self, cutoffs: @cutoffs, review_chance: @review_chance })
   claim plan.is_backed_move(old @cutoffs, @cutoffs, @history.items.items(), @policy.min_verdicts)
+
+  // Only stale items leave the window, and the claims above are about those that are left.
+  claim plan.drops_stale(result, (old @history.items).items(), @history.items.items(), @policy)
+  claim result.reports_drift() or identical(@history, old @history)
+  claim @history.submitted() == (old @history).submitted()
+  claim @history.first_scored() == (old @history).first_scored()
+  claim @policy == old @policy and identical(@rng, old @rng)
 
   accept_drift = drift.check(:accept, @cutoffs, @history.items, @policy)
   reject_drift = drift.check(:reject, @cutoffs, @history.items, @policy)
+  size_before = @history.items.size
+  if accept_drift?.has_drifted == true or reject_drift?.has_drifted == true {
+    @history.keep_latest(@policy.recent_window else panic("only a recent window shows drift"))
+  }
+
   report = plan.plan(@history.items, @cutoffs, @policy)
   @cutoffs = report.cutoffs
   @review_chance = report.review_chance
-  Report { ..report, accept_drift, reject_drift }
+  Report { ..report, accept_drift, reject_drift, dropped: size_before - @history.items.size }
 }
 
 // Replaces the policy, as when the capacity changes, and retunes under it at once.
@@ -216,9 +228,11 @@ pub fn Tuner.set_policy(edit self, policy: Policy) -> Report fails PolicyError {
     plan.is_real(conflict, old @cutoffs, @history.items, policy)
   }
 
-  // A smaller window drops the oldest items. The others, their tickets and the draws are kept.
+  // A smaller window drops the oldest items, before any go as stale. The others, their tickets and
+  // the draws are kept.
+  spec in_window = latest((old @history.items).items(), policy.window)
   claim if succeeds {
-    identical(@history.items.items(), latest((old @history.items).items(), policy.window))
+    plan.drops_stale(result, in_window, @history.items.items(), policy)
       and @history.submitted() == (old @history).submitted()
       and @history.first_scored() == (old @history).first_scored()
       and identical(@rng, old @rng)

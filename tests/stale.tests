@@ -1,7 +1,7 @@
 // Drops the items whose verdicts can't be trusted any more.
 import bytes
 import codec
-import tuner { Conflict, Cutoffs, Policy, Report, Ticket, Tuner, Verdict }
+import tuner { Conflict, Confidence, Cutoffs, DriftCheck, Policy, Report, Ticket, Tuner, Verdict }
 
 // Every item gets a ticket, so any seed will do.
 const usual = Policy {
@@ -127,4 +127,154 @@ test "an earlier save loads with no recent window, and its tickets can be answer
   expect report.dropped == 0 and report.cutoffs == Cutoffs.of(0.1, 0.9)
   expect report.accept_errors.rate == 0.033334
   desk.expect_expired(0)
+}
+
+const no_tickets = DriftCheck {
+  tickets: 0,
+  unanswered: 0,
+  disagreed: none,
+  floor: 0,
+  has_drifted: false,
+}
+
+const fifth_wrong = DriftCheck {
+  tickets: 200,
+  unanswered: 0,
+  disagreed: 0.2,
+  floor: 0.133081,
+  has_drifted: true,
+}
+
+// After the start, this many of 200 more items at 0.9 are rejected, and the rest are accepted.
+fn gone_bad(wrong: Int, policy: Policy = usual) -> Desk {
+  var desk = started(policy)
+  desk.feed(200 - wrong, 0.9, :accept)
+  desk.feed(wrong, 0.9, :reject)
+  desk
+}
+
+test "drift drops the older items for good, and their tickets expire" {
+  var desk = gone_bad(40)
+  report = desk.tuner.retune()
+  expect report.accept_drift == fifth_wrong and report.reject_drift == no_tickets
+  expect report.dropped == 2000 and report.cutoffs == Cutoffs.closed()
+
+  if each(false, true) { desk.save_and_load() }
+  expect desk.tuner.policy == usual
+  desk.expect_expired(2000)
+  expect desk.tuner.retune()
+    == Report { ..report, accept_drift: none, reject_drift: none, dropped: 0 }
+}
+
+test "drift in the rejection region drops the older items too" {
+  var desk = started()
+  desk.feed(160, 0.1, :reject)
+  desk.feed(40, 0.1, :accept)
+  report = desk.tuner.retune()
+  expect report.accept_drift == no_tickets and report.reject_drift == fifth_wrong
+  expect report.dropped == 2000 and report.cutoffs == Cutoffs.closed()
+}
+
+test "with no recent window, nothing is checked or dropped" {
+  var desk = gone_bad(40, Policy { ..usual, recent_window: none })
+  report = desk.tuner.retune()
+  expect report.accept_drift is none and report.reject_drift is none and report.dropped == 0
+  expect report.cutoffs == Cutoffs.of(0.1, 0.9) and report.accept_errors.rate == 0.033334
+}
+
+test "one verdict takes the floor over the target, at any confidence" {
+  policy = Policy { ..usual, confidence: each(Confidence.all) }
+  var over = gone_bad(32, policy), under = gone_bad(31, policy)
+  drifted = over.tuner.retune()
+  expect drifted.accept_drift == DriftCheck { ..fifth_wrong, disagreed: 0.16, floor: 0.101608 }
+  expect drifted.dropped == 2000
+
+  steady = under.tuner.retune()
+  expect steady.accept_drift?.floor == 0.097736 and steady.dropped == 0
+  expect steady.cutoffs == Cutoffs.of(0.1, 0.9) and steady.accept_errors.rate == 0.025834
+}
+
+test "verdicts that disagree show drift while earlier tickets are unanswered" {
+  var desk = started()
+  desk.feed(160, 0.9, none)
+  desk.feed(40, 0.9, :reject)
+  report = desk.tuner.retune()
+  expect report.accept_drift == DriftCheck { ..fifth_wrong, unanswered: 160 }
+  expect report.dropped == 2000
+}
+
+test "unanswered tickets don't look like drift, even when they're overdue and close a region" {
+  (patience, overdue, cutoffs): (Size, Size, Cutoffs?) =
+    each((10_000, 0, Cutoffs.of(0.1, 0.9)), (50, 150, Cutoffs.of(0.1, none)))
+  var desk = started(Policy { ..usual, patience })
+  desk.feed(169, 0.9, none)
+  desk.feed(31, 0.9, :reject)
+  report = desk.tuner.retune()
+  expect report.accept_drift?.floor == 0.097736 and report.dropped == 0
+  expect report.overdue == overdue and report.cutoffs == cutoffs
+}
+
+test "a region that was known to be as bad hasn't drifted when its target is lowered" {
+  var desk = Desk { tuner: Tuner.new(Policy { ..usual, accept_error_target: 0.3 }, 1) }
+  desk.feed(160, 0.9, :accept)
+  desk.feed(40, 0.9, :reject)
+  older = desk.tuner.retune()
+  expect older.cutoffs.accept_from == 0.9 and older.accept_errors.bound == 0.258543
+
+  desk.feed(160, 0.9, :accept)
+  desk.feed(40, 0.9, :reject)
+  report = desk.tuner.set_policy(usual)
+  expect report.accept_drift == DriftCheck { ..fifth_wrong, has_drifted: false }
+  expect report.dropped == 0 and report.cutoffs == Cutoffs.closed()
+}
+
+// Accepts from 0.7 on the strength of the older items, while half of the recent ones there are bad.
+fn gone_bad_at_the_edge() -> Desk {
+  var desk = Desk { tuner: Tuner.new(Policy { ..usual, audit_share: 0.5, recent_window: 400 }, 1) }
+  desk.feed(500, 0.9, :accept)
+  desk.feed(500, 0.7, :accept)
+  desk.feed(200, 0.9, none)
+  desk.feed(200, 0.7, none)
+  expect desk.tuner.retune().cutoffs.accept_from == 0.7
+  for ticket in desk.tickets[1000..1300] { desk.tuner.record(ticket, :accept) }
+  for ticket in desk.tickets[1300..] { desk.tuner.record(ticket, :reject) }
+  desk
+}
+
+test "after drift, a region narrows to what the recent items show is safe" {
+  var desk = gone_bad_at_the_edge()
+  report = desk.tuner.retune()
+  expect report.accept_drift
+    == DriftCheck { ..fifth_wrong, tickets: 400, disagreed: 0.25, floor: 0.173388 }
+  expect report.dropped == 1000 and report.cutoffs == Cutoffs.of(none, 0.9)
+  expect report.accept_errors.bound == 0.035412 and report.load == 0.75
+}
+
+test "after drift, capacity still comes first if it was declared so" {
+  var desk = gone_bad_at_the_edge()
+  report = desk.tuner.set_policy(Policy { ..desk.tuner.policy, capacity: 0.6, priority: :capacity })
+  expect report.dropped == 1000 and report.cutoffs == Cutoffs.of(none, 0.7)
+  expect report.accept_errors.rate == 0.25 and report.load == 0.5
+  expect report.conflict == Conflict { needed: 0.75, available: 0.6 }
+}
+
+test "items that leave a smaller window aren't counted as stale" {
+  var desk = gone_bad(40, Policy { ..usual, patience: 50 })
+  expect desk.tuner.set_policy(Policy { ..desk.tuner.policy, window: 1700 }).dropped == 1500
+  desk.expect_expired(2000)
+}
+
+test "correcting the verdicts that showed drift doesn't bring the older items back" {
+  var desk = gone_bad(40)
+  _ = desk.tuner.retune()
+  for ticket in desk.tickets[2000..] { desk.tuner.record(ticket, :accept) }
+  expect desk.tuner.retune().cutoffs == Cutoffs.of(none, 0.9)
+  desk.expect_expired(2000)
+}
+
+test "setting a recent window on an earlier save finds its drift" {
+  var loaded = old_save(), current = gone_bad(40)
+  expect loaded.tuner.retune().dropped == 0
+  expect loaded.tuner.set_policy(usual) == current.tuner.retune()
+  loaded.expect_expired(1)
 }

@@ -62,6 +62,21 @@ pub spec fn Report.keeps_priority(self, policy: Policy) -> Bool {
   }
 }
 
+pub spec fn Report.reports_drift(self) -> Bool {
+  @accept_drift?.has_drifted == true or @reject_drift?.has_drifted == true
+}
+
+// Items are dropped just when drift is reported. Then all the older ones go, and no recent one.
+pub spec fn drops_stale(report: Report, before: [Item], after: [Item], policy: Policy) -> Bool {
+  report.dropped == before.size - after.size
+    and (report.dropped > 0) == report.reports_drift()
+    and if report.reports_drift() {
+      policy.recent_window is some(recent) and identical(after, history.latest(before, recent))
+    } else {
+      identical(after, before)
+    }
+}
+
 // The numbers that `keeps_priority` compares are those of these items, under this policy.
 pub spec fn describes(report: Report, items: [Item], policy: Policy) -> Bool {
   Report { cutoffs, accept_errors, reject_errors, review_chance, load, overdue, .. } = report
