@@ -2,8 +2,8 @@
 // NOTES.md against that log. It uses only what a caller can see.
 import random
 import tuner {
-  Confidence, Conflict, Cutoffs, Decision, Errors, Policy, Priority, Report, Score, Share, Ticket,
-  Tuner, Verdict,
+  Confidence, Conflict, Cutoffs, Decision, DriftCheck, Errors, Policy, Priority, Report, Score,
+  Share, Ticket, Tuner, Verdict,
 }
 
 const scores: List<F64> = [-F64.infinity(), -1.0, -0.0, 0.0, 0.25, 0.5, 3.0, F64.infinity()]
@@ -18,6 +18,9 @@ data Run {
   review_chance: Share,
   draws: random.Rng,
   rng: random.Rng,
+
+  // The chance that a reviewer accepts a positive score, or rejects any other.
+  agreement: F64 = 0.85,
 }
 
 fn one_of<T: Copy>(edit rng: random.Rng, choices: [T]) -> T { choices[rng.below(choices.size)] }
@@ -78,10 +81,14 @@ fn ticket_of(decision: Decision) -> Ticket? {
 
 fn Run.forget(edit self) { @log = copy @log.last_items(@tuner.policy.window) }
 
-// Reviewers mostly accept the positive scores.
 fn Run.answer(edit self, at: Int) {
   ticket = @log[at].ticket else return
-  verdict: Verdict = if (@log[at].score > 0.0) == @rng.chance(0.85) { :accept } else { :reject }
+  verdict: Verdict = if (@log[at].score > 0.0) == @rng.chance(@agreement) {
+    :accept
+  } else {
+    :reject
+  }
+
   @tuner.record(ticket, verdict)
   @log[at].verdict = verdict
 }
@@ -170,8 +177,12 @@ fn Run.counted(self, side: Verdict) -> List<(Logged, Counted)> {
 }
 
 fn Run.modeled(self, side: Verdict, cutoff: Score?) -> Modeled {
+  @modeled_on(@counted(side), side, cutoff)
+}
+
+fn Run.modeled_on(self, tickets: [(Logged, Counted)], side: Verdict, cutoff: Score?) -> Modeled {
   var right = 0.0, wrong = 0.0, lowest_chance = float_of(@tuner.policy.audit_share)
-  for (item, counted) in @counted(side) {
+  for (item, counted) in tickets {
     if not reaches(side, cutoff, item.score) or counted is :not_yet { continue }
     if counted is :right { right += 1.0 / item.chance } else { wrong += 1.0 / item.chance }
     lowest_chance = min(lowest_chance, item.chance)
@@ -360,28 +371,148 @@ fn Run.check(edit self, before: Cutoffs, report: Report) {
   }
 }
 
-test "the rules hold through any run of scores, verdicts and policies" (seed: Int) {
-  var rng = random.stream(seed, 1), started = Tuner.new(any_policy(edit rng), seed)
-  review_chance = started.retune().review_chance
-  var run = Run { tuner: started, review_chance, draws: random.new(seed), rng }
-  for _ in 0..30 {
-    // Some rounds' tickets are answered at once, and others late, twice or never.
-    diligence = one_of(edit run.rng, [1.0, 1.0, 1.0, 0.9, 0.0])
-    for _ in 0..run.rng.below(25) {
-      run.submit(one_of(edit run.rng, scores))
-      if run.rng.chance(diligence) { run.answer(run.log.size - 1) }
-      if run.rng.chance(0.3) { run.answer(run.rng.below(run.log.size)) }
-    }
+// Expects what the README says of a region's check for drift, and returns whether it has drifted.
+fn Run.check_drift(self, side: Verdict, before: Cutoffs, reported: DriftCheck?) -> Bool {
+  policy = @tuner.policy
+  cutoff = before.cutoff(side)
+  expect (reported is none) == (cutoff is none or policy.recent_window is none)
+  check = reported else return false
+  recent = @log.last_items(policy.recent_window else panic("it was checked"))
+  tickets = recent.filter(item => item.ticket is not none and holds(before, side, item.score))
+  expect check.tickets == tickets.size
+  expect check.unanswered == tickets.count(item => item.verdict is none)
 
-    before = run.tuner.cutoffs
-    report = if run.rng.chance(0.2) {
-      run.tuner.set_policy(any_policy(edit run.rng))
-    } else {
-      run.tuner.retune()
-    }
-
-    run.forget()
-    run.check(before, report)
-    run.check_choice(before, report)
+  var total = 0.0, wrong = 0.0, lowest_chance = float_of(policy.audit_share)
+  for item in tickets {
+    total += 1.0 / item.chance
+    if item.verdict is some(given) and given != side { wrong += 1.0 / item.chance }
+    lowest_chance = min(lowest_chance, item.chance)
   }
+
+  expect (check.disagreed is none) == tickets.is_empty()
+  if check.disagreed is some(share) { expect -1e-9 < float_of(share) - wrong / total < 1.001e-6 }
+
+  (n, c, z) = (total * lowest_chance, wrong * lowest_chance - 0.5, 2.3264)
+  floor = if c > 0.0 {
+    (c + z * z / 2.0 - z * (c + z * z / 4.0).sqrt()) / (n + z * z)
+  } else {
+    0.0
+  }
+
+  expect check.floor.units == (floor * 1e6).floor().to_int_clamped(0, 1_000_000)
+
+  counted = @counted(side)
+  older = counted[..counted.size - recent.count(item => item.ticket is not none)]
+  expect check.has_drifted
+    == (check.floor > policy.error_target(side)
+      and check.floor > @modeled_on(older, side, cutoff).bound)
+  check.has_drifted
+}
+
+// Expects that all but this many of the latest items have been dropped, and forgets them too.
+fn Run.check_dropped(edit self, report: Report, kept: Size) {
+  expect report.dropped == @log.size - kept
+  for item in @log[..report.dropped] {
+    if item.ticket is some(ticket) { expect @tuner.record(ticket, :accept) fails :expired }
+  }
+
+  @log = copy @log.last_items(kept)
+}
+
+fn Run.new(policy: Policy, seed: Int, take rng: random.Rng) -> Run {
+  var started = Tuner.new(policy, seed)
+  review_chance = started.retune().review_chance
+  Run { tuner: started, review_chance, draws: random.new(seed), rng }
+}
+
+// Some rounds' tickets are answered at once, and others late, twice or never.
+fn Run.work(edit self, fewer_than: Int) {
+  diligence = one_of(edit @rng, [1.0, 1.0, 1.0, 0.9, 0.0])
+  for _ in 0..@rng.below(fewer_than) {
+    @submit(one_of(edit @rng, scores))
+    if @rng.chance(diligence) { @answer(@log.size - 1) }
+    if @rng.chance(0.3) { @answer(@rng.below(@log.size)) }
+  }
+}
+
+// Retunes, under a new policy if there is one, and checks the report.
+fn Run.retune(edit self, new_policy: Policy?) -> ignorable Report {
+  before = @tuner.cutoffs
+  report = if new_policy is some(policy) { @tuner.set_policy(policy) } else { @tuner.retune() }
+  @forget()
+  drifted = [
+    @check_drift(:accept, before, report.accept_drift),
+    @check_drift(:reject, before, report.reject_drift),
+  ]
+  @check_dropped(
+    report,
+    if drifted.has(true) {
+      @tuner.policy.recent_window else panic("it was checked")
+    } else {
+      @log.size
+    },
+  )
+  @check(before, report)
+  @check_choice(before, report)
+  report
+}
+
+fn Run.start_over(edit self) {
+  report = @tuner.start_over()
+  var fresh = Tuner.new(@tuner.policy, 0)
+  expect Report { ..report, dropped: 0 } == fresh.retune()
+  @check_dropped(report, 0)
+  @check(Cutoffs.closed(), report)
+}
+
+test "the rules hold through any run of scores, verdicts and policies" (seed: Int) {
+  var rng = random.stream(seed, 1)
+  policy = any_policy(edit rng)
+  var run = Run.new(policy, seed, rng)
+  for _ in 0..30 {
+    run.work(25)
+    run.retune(if run.rng.chance(0.2) { any_policy(edit run.rng) } else { none })
+  }
+}
+
+// Drift takes more tickets to show than the other rules do, so these windows are longer. No
+// target is 0 or 1, at which a region would stay closed or could never drift.
+fn any_watchful_policy(edit rng: random.Rng) -> Policy {
+  targets: List<Share> = [0.2, 0.3, 0.4]
+  audit_share = one_of(edit rng, [Share(0.5), 0.8, 1])
+  Policy {
+    ..any_policy(edit rng),
+    accept_error_target: one_of(edit rng, targets),
+    reject_error_target: one_of(edit rng, targets),
+    audit_share,
+    capacity: max(audit_share, one_of(edit rng, [Share(0.6), 0.9, 1])),
+    window: rng.between(300, 600),
+    recent_window: if rng.chance(0.9) { rng.between(30, 150) } else { none },
+  }
+}
+
+// The scores go bad in every fifth round. Returns how many retunes dropped items.
+fn run_with_drift(seed: Int) -> ignorable Int {
+  var rng = random.stream(seed, 1), drifts = 0
+  policy = any_watchful_policy(edit rng)
+  var run = Run.new(policy, seed, rng)
+  for round in 1..=20 {
+    run.agreement = if round % 5 == 0 { one_of(edit run.rng, [0.5, 0.2, 0.0]) } else { 0.98 }
+    run.work(300)
+    if run.rng.chance(0.05) { run.start_over() }
+    report = run.retune(if run.rng.chance(0.2) { any_watchful_policy(edit run.rng) } else { none })
+    drifts += Int(report.dropped > 0)
+  }
+
+  drifts
+}
+
+test "the rules hold through drift and starting over" (seed: Int) {
+  set_time_limit(120s)
+  run_with_drift(seed)
+}
+
+test "those runs do reach drift" {
+  set_time_limit(120s)
+  expect List.filled_by(20, seed => run_with_drift(seed)).sum() >= 5
 }
