@@ -50,5 +50,26 @@ fn main() -> u8 {
 
   Console.print("a load of {report.load}, in {Clock.monotonic() - started}")
   if report.conflict is none or report.review_chance < 1 { return 1 }
-  if 0.199 <= report.load <= 0.2 { 0 } else { 1 }
+  if not (0.199 <= report.load <= 0.2) { return 1 }
+  if drops_stale_items(edit moderator, policy) { 0 } else { 1 }
+}
+
+// Both regions go wrong on the latest items, so that each has to be compared with its older ones.
+fn drops_stale_items(edit moderator: Tuner, policy: Policy) -> Bool {
+  recent = window / 10
+  if moderator.set_policy(Policy { ..policy, recent_window: recent }).dropped > 0 { return false }
+  for at in 0..recent {
+    (score, truth) = if at % 2 == 0 { (1.0, Verdict.reject) } else { (0.0, Verdict.accept) }
+    if moderator.submit(score) is :audit(_, ticket) | :review(ticket) {
+      moderator.record(ticket, truth)
+    }
+  }
+
+  started = Clock.monotonic()
+  report = moderator.retune()
+  Console.print("{report.dropped} dropped, in {Clock.monotonic() - started}")
+  report.accept_drift?.has_drifted == true
+    and report.reject_drift?.has_drifted == true
+    and report.dropped == window - recent
+    and moderator.start_over().dropped == recent
 }
