@@ -191,6 +191,9 @@ pub fn Tuner.retune(edit self) -> Report {
 
   claim plan.is_backed_move(old @cutoffs, @cutoffs, @history.items.items(), @policy.min_verdicts)
 
+  // Drift is judged at the cutoffs that were in force, before anything is dropped.
+  claim plan.checks_drift(result, old @cutoffs, (old @history.items).items(), @policy)
+
   // Only stale items leave the window, and the claims above are about those that are left.
   claim plan.drops_stale(result, (old @history.items).items(), @history.items.items(), @policy)
   claim result.reports_drift() or identical(@history, old @history)
@@ -232,7 +235,8 @@ pub fn Tuner.set_policy(edit self, policy: Policy) -> Report fails PolicyError {
   // the draws are kept.
   spec in_window = latest((old @history.items).items(), policy.window)
   claim if succeeds {
-    plan.drops_stale(result, in_window, @history.items.items(), policy)
+    plan.checks_drift(result, old @cutoffs, in_window, policy)
+      and plan.drops_stale(result, in_window, @history.items.items(), policy)
       and @history.submitted() == (old @history).submitted()
       and @history.first_scored() == (old @history).first_scored()
       and identical(@rng, old @rng)

@@ -82,8 +82,18 @@ pub fn observe_oldest(
   side: Verdict,
   patience: Size,
 ) -> List<Observation> {
+  require count <= items.size
+
+  claim identical(result, oldest_evidence_in(items.items(), count, side, patience))
+
   var tickets = 0
-  for at in 0..count { tickets += Int(items[at].review is not :not_asked) }
+  for at in 0..count {
+    invariant tickets == oldest_evidence_in(items.items(), at, side, patience).size
+
+    tickets += Int(items[at].review is not :not_asked)
+  }
+
+  prove range_list(0, items.size) == range_list(0, count) + range_list(count, items.size)
   var observations = observe(items, side, patience)
   observations.truncate(tickets)
   observations
@@ -121,6 +131,19 @@ fn finding_of(review: Review, side: Verdict, is_overdue: Bool, is_held: Bool) ->
 // The README's rules on missing verdicts. Each item that was sent to a reviewer appears once.
 pub spec fn evidence_in(items: [Item], side: Verdict, patience: Int) -> [Observation] {
   range_list(0, items.size)
+    .map(at => observation_at(items, at, side, patience))
+    .filter(seen => seen.finding is not :unseen)
+}
+
+pub spec fn oldest_evidence_in(
+  items: [Item],
+  count: Int,
+  side: Verdict,
+  patience: Int,
+) -> [Observation] {
+  require count <= items.size
+
+  range_list(0, count)
     .map(at => observation_at(items, at, side, patience))
     .filter(seen => seen.finding is not :unseen)
 }

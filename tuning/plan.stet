@@ -8,7 +8,7 @@ import ./choice {
   starts_closed, stretched_pair,
 }
 import ./cutoffs { Cutoffs, Score, Verdict, are_apart, covers, widens }
-import ./drift { DriftCheck }
+import ./drift { DriftCheck, has_grounds, is_checked }
 import ./evidence {
   count_overdue, evidence_in, is_overdue_at, observe, tickets_between, verdicts_between,
 }
@@ -60,6 +60,13 @@ pub spec fn Report.keeps_priority(self, policy: Policy) -> Bool {
     :error_targets => meets_targets and reviews_all and not fits
     :capacity => fits
   }
+}
+
+pub spec fn checks_drift(report: Report, in_force: Cutoffs, items: [Item], policy: Policy) -> Bool {
+  is_checked(report.accept_drift, :accept, in_force, items, policy)
+    and is_checked(report.reject_drift, :reject, in_force, items, policy)
+    and has_grounds(report.accept_drift, :accept, in_force, items, policy)
+    and has_grounds(report.reject_drift, :reject, in_force, items, policy)
 }
 
 pub spec fn Report.reports_drift(self) -> Bool {

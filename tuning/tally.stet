@@ -63,6 +63,8 @@ pub fn Tally.error_rate(self) -> Share? {
 
 // Returns a rate that the true one is unlikely to exceed. With no evidence, it's 1.
 pub fn Tally.error_bound(self, audit_share: Chance, confidence: Confidence) -> Share {
+  claim if identical(self, Tally {}) { result == 1 }
+
   // The sample is counted as if every item had been as unlikely to be seen as the least likely one.
   // Otherwise many reviews near a cutoff could hide how few audits there are beyond it. It's never
   // counted more generously than audits would be, since a region that opened on full reviews would
