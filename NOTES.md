@@ -1,7 +1,7 @@
 # Notes
 
 ## Open questions about the spec
-- **Do the recent items count toward making an older ticket overdue, in the bound on the older items alone?** They do, since a ticket is overdue once `patience` more items have been submitted. So an older ticket counts there just as it does in a report. If they didn't, a region that was already known to be bad from its overdue tickets could be reported as having drifted.
+- **Does a withdrawn ticket count against a widening, as an unanswered one does in rule 4?** It doesn't, since its item counts as one that was never sent to a reviewer, everywhere but in a check for drift. So a step can cross scores whose tickets were all withdrawn, as it can cross scores that no ticket has had. If it did count, a withdrawn ticket could go on blocking a step until it left the window.
 
 ## Rules that must always hold
 1. No score is both accepted and rejected automatically.
@@ -16,6 +16,8 @@
 10. Once an item is dropped as stale, it never counts toward an error rate, a bound or a widening. Rules 4 and 7 are judged on the items that are left.
 11. A retune drops items as stale just when it reports drift, and never drops a recent one.
 12. An unanswered ticket is never a sign of drift.
+13. A withdrawn ticket is never overdue, and never counts as an error.
+14. Withdrawing never removes or changes a verdict, and never changes another item.
 
 ## Other rules that a user would notice
 - A region doesn't widen into scores where it's mostly wrong, even if its target has room. So a conflict can be reported, or items deferred, where the targets alone would allow an automatic decision.
@@ -23,8 +25,8 @@
 - With capacity first, errors have no ceiling, and the excess is deferred if too few scores are backed.
 - Every item in the window counts alike, however old it is.
 - A target is a share of the region's own decisions, and not of all the bad or good items.
-- An overdue ticket counts as an error for either region, so reviewers who drop 2% of their work make a 1% target unreachable.
-- The cutoffs move only in `retune`, `set_policy` and `start_over`, and not as each verdict is recorded.
+- An overdue ticket counts as an error for either region, so reviewers who drop 2% of their work make a 1% target unreachable, unless those tickets are withdrawn.
+- The cutoffs move only in `retune`, `set_policy` and `start_over`, and not as each verdict is recorded or ticket withdrawn.
 - Infinite scores are allowed, and 0.0 and -0.0 are the same score.
 - An automatic region has no outer end, so it also takes scores that are more extreme than any seen so far.
 - In a step of widening, an agreeing verdict that doesn't count yet is treated like an unanswered ticket. Tickets are counted there without their weights.
@@ -38,6 +40,8 @@
 - A ticket doesn't name its tuner, so another tuner takes it if that has a ticket at the same place for an equal score.
 - A bare number is trusted for an item from an earlier version's save. If that version had already issued the number twice, after a crash, nothing can tell the two apart, and rule 8 isn't kept for it until the item leaves the window.
 - A region's recent tickets are all those whose scores it holds at the check, even if they were issued for review before it held them.
+- The recent items count toward making an older ticket overdue, in the bound on the older items alone. So an older ticket counts there just as it does in a report.
+- A withdrawn ticket among the older items is left out of their bound. So withdrawing overdue ones can lower it enough for the recent verdicts to show drift.
 - The share of recent tickets that disagreed is rounded up to a millionth, as an error rate is.
 - A policy change checks for drift under the new policy. If its window is smaller, the items that no longer fit leave first, and aren't counted as stale.
 - The audit draws follow from the seed's low 64 bits, by a generator that isn't cryptographic.
