@@ -109,21 +109,27 @@ pub fn History.answer(edit self, ticket: Ticket, verdict: Verdict) fails TicketE
     )
   }
 
+  position = @position_of(ticket)
+  @items[position].review = :answered(verdict)
+}
+
+// Returns where the ticket's item is in the window, or fails if the ticket can't be answered.
+fn History.position_of(self, ticket: Ticket) -> Size fails TicketError {
   if ticket.number < 0 { fail :unknown }
   if ticket.number < @forgotten { fail :expired }
-  first_scored = @first_scored()
-  edit item = @items.get(ticket.number - @forgotten) else fail :unknown
+  position = ticket.number - @forgotten
+  item = @items.get(position) else fail :unknown
 
   // If the ticket was issued after the save that this was loaded from, its number may be another's.
   is_for_item = if ticket.score() is some(score) {
     score == item.score
   } else {
-    ticket.number < first_scored
+    ticket.number < @first_scored()
   }
 
   if not is_for_item { fail :unknown }
 
   // Nobody knows how likely such an item was to be seen, so its verdict would skew the estimates.
   if item.review is :not_asked { fail :unknown }
-  item.review = :answered(verdict)
+  position
 }
