@@ -178,6 +178,12 @@ pub fn Tuner.record(edit self, ticket: Ticket, verdict: Verdict) fails TicketErr
   @history.answer(ticket, verdict)
 }
 
+// Gives up on a ticket that nobody can answer, as when its item has been deleted. The item then
+// counts as one that was never sent to a reviewer, unless a verdict comes after all. A check for
+// drift still has the ticket as an unanswered one. If it's answered or withdrawn already, nothing
+// changes.
+pub fn Tuner.withdraw(edit self, ticket: Ticket) fails TicketError { @history.withdraw(ticket) }
+
 // Resets both cutoffs from the verdicts in the window. If a region has drifted, the older items are
 // dropped first.
 pub fn Tuner.retune(edit self) -> Report {

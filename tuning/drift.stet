@@ -9,6 +9,7 @@ import ./tally { Tally, share_above, weight_of }
 
 // What an open region's recent tickets showed, at the cutoff that it had before the retune.
 pub data DriftCheck {
+  // Both of these include the withdrawn tickets.
   tickets: Size,
   unanswered: Size,
 
@@ -67,7 +68,7 @@ fn recent_tickets(side: Verdict, cutoff: Score, items: Deque<Item>, older: Size)
     item = items[at]
     if item.review is :not_asked or not covers(side, cutoff, item.score) { continue }
     recent.tickets += 1
-    if item.review is :waiting { recent.unanswered += 1 }
+    if item.review is :waiting | :withdrawn { recent.unanswered += 1 }
     recent.weights.add(
       item.chance,
       is_disagreeing: item.review is :answered(verdict) and verdict != side,
@@ -165,7 +166,7 @@ spec fn tickets_in(side: Verdict, cutoff: Score, items: [Item]) -> Int {
 }
 
 spec fn unanswered_in(side: Verdict, cutoff: Score, items: [Item]) -> Int {
-  items.count(item => item.review is :waiting and covers(side, cutoff, item.score))
+  items.count(item => item.review is :waiting | :withdrawn and covers(side, cutoff, item.score))
 }
 
 // Each ticket that the region holds counts once. An unanswered one counts as an agreeing one does.

@@ -8,7 +8,8 @@ pub type Finding = right | wrong | pending | unseen
 
 pub data Observation { score: Score, chance: Chance, finding: Finding }
 
-// Returns what each item that was sent to a reviewer says of giving it this side's verdict.
+// Returns what each item that was sent to a reviewer says of giving it this side's verdict. One
+// whose ticket is withdrawn counts as never sent.
 pub fn observe(items: Deque<Item>, side: Verdict, patience: Size) -> List<Observation> {
   claim identical(result, evidence_in(items.items(), side, patience))
 
@@ -29,7 +30,8 @@ pub fn observe(items: Deque<Item>, side: Verdict, patience: Size) -> List<Observ
   first_in_time = first_still_in_time(items, patience)
 
   // Reviewers may be slowest on the items that are wrong, so the verdicts that come back first are
-  // no fair sample. One that agrees is held until every earlier ticket is answered or overdue.
+  // no fair sample. One that agrees is held until every earlier ticket is answered, overdue or
+  // withdrawn.
   var first_held = first_in_time
   while first_held < items.size and items[first_held].review is not :waiting {
     invariant every at in first_in_time..first_held { items[at].review is not :waiting }
@@ -90,7 +92,7 @@ pub fn observe_oldest(
   for at in 0..count {
     invariant tickets == oldest_evidence_in(items.items(), at, side, patience).size
 
-    tickets += Int(items[at].review is not :not_asked)
+    tickets += Int(items[at].review is :waiting | :answered(_))
   }
 
   prove range_list(0, items.size) == range_list(0, count) + range_list(count, items.size)
@@ -112,6 +114,10 @@ pub fn count_overdue(items: Deque<Item>, patience: Size) -> Size {
   overdue
 }
 
+pub fn count_withdrawn(items: Deque<Item>) -> Size {
+  items.count(item => item.review is :withdrawn)
+}
+
 // Returns the position of the oldest item that has fewer than `patience` items after it.
 fn first_still_in_time(items: Deque<Item>, patience: Size) -> Size { max(items.size - patience, 0) }
 
@@ -121,14 +127,14 @@ fn finding_of(review: Review, side: Verdict, is_overdue: Bool, is_held: Bool) ->
   claim if review is :answered(verdict) and verdict != side { result is :wrong }
 
   match review {
-    :not_asked => :unseen
+    :not_asked | :withdrawn => :unseen
     :waiting => if is_overdue { :wrong } else { :pending }
     :answered(verdict) if verdict != side => :wrong
     :answered(_) => if is_held { :pending } else { :right }
   }
 }
 
-// The README's rules on missing verdicts. Each item that was sent to a reviewer appears once.
+// The README's rules on missing verdicts. Each ticket appears once, unless it's withdrawn.
 pub spec fn evidence_in(items: [Item], side: Verdict, patience: Int) -> [Observation] {
   range_list(0, items.size)
     .map(at => observation_at(items, at, side, patience))
@@ -152,7 +158,7 @@ spec fn observation_at(items: [Item], at: Int, side: Verdict, patience: Int) -> 
   require 0 <= at < items.size
 
   item = items[at]
-  finding: Finding = if item.review is :not_asked {
+  finding: Finding = if item.review is :not_asked | :withdrawn {
     :unseen
   } else if is_overdue_at(items, at, patience)
       or (item.review is :answered(given) and given != side) {
@@ -182,10 +188,10 @@ pub spec fn verdicts_between(side: Verdict, from: Score?, to: Score?, items: [It
   )
 }
 
-// How many items were sent to a reviewer, among those same scores.
+// How many tickets there are among those same scores, apart from withdrawn ones.
 pub spec fn tickets_between(side: Verdict, from: Score?, to: Score?, items: [Item]) -> Int {
   items.count(
-    item => item.review is not :not_asked
+    item => item.review is :waiting | :answered(_)
       and covers(side, to, item.score)
       and not covers(side, from, item.score)
   )

@@ -19,7 +19,8 @@ pub fn Ticket.score(self) -> F64? { @score_bits.map(bits => F64.from_bits(bits))
 
 pub type Chance = Share where it > 0
 
-pub type Review = not_asked | waiting | answered(Verdict)
+// A withdrawn ticket's item counts as one that wasn't asked about, but it can still be answered.
+pub type Review = not_asked | waiting | withdrawn | answered(Verdict)
 
 // The chance is the one that the item had of being sent to a reviewer, when it was submitted.
 pub data Item { score: Score, chance: Chance, review: Review }
@@ -111,6 +112,12 @@ pub fn History.answer(edit self, ticket: Ticket, verdict: Verdict) fails TicketE
 
   position = @position_of(ticket)
   @items[position].review = :answered(verdict)
+}
+
+// Stops waiting for a verdict on this ticket. If it has one already, that stays.
+pub fn History.withdraw(edit self, ticket: Ticket) fails TicketError {
+  position = @position_of(ticket)
+  if @items[position].review is :waiting { @items[position].review = :withdrawn }
 }
 
 // Returns where the ticket's item is in the window, or fails if the ticket can't be answered.

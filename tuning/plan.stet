@@ -10,7 +10,8 @@ import ./choice {
 import ./cutoffs { Cutoffs, Score, Verdict, are_apart, covers, widens }
 import ./drift { DriftCheck, has_grounds, is_checked }
 import ./evidence {
-  count_overdue, evidence_in, is_overdue_at, observe, tickets_between, verdicts_between,
+  count_overdue, count_withdrawn, evidence_in, is_overdue_at, observe, tickets_between,
+  verdicts_between,
 }
 import ./history { Chance, Item }
 import ./tally { Tally }
@@ -37,8 +38,11 @@ pub data Report {
   load: Share,
   conflict: Conflict?,
 
-  // How many tickets are overdue. Each counts as an error until it's answered.
+  // How many tickets are overdue. Each counts as an error until it's answered or withdrawn.
   overdue: Size,
+
+  // How many of the window's tickets are withdrawn.
+  withdrawn: Size = 0,
 
   // Each is none if its region wasn't checked, because it was closed or there's no recent window.
   accept_drift: DriftCheck? = none,
@@ -311,6 +315,7 @@ pub fn plan(items: Deque<Item>, current: Cutoffs, policy: Policy) -> Report {
     load: traffic.load(policy.audit_share, review_chance),
     conflict,
     overdue: count_overdue(items, policy.patience),
+    withdrawn: count_withdrawn(items),
   }
 }
 
