@@ -33,7 +33,11 @@ fn expect_taken(edit moderator: Tuner, tickets: [Ticket], verdict: Verdict) {
 
 fn expect_unknown(edit moderator: Tuner, tickets: [Ticket]) {
   before = bytes.encode(moderator)
-  for ticket in tickets { expect moderator.record(ticket, :accept) fails :unknown }
+  for ticket in tickets {
+    expect moderator.record(ticket, :accept) fails :unknown
+    expect moderator.withdraw(ticket) fails :unknown
+  }
+
   expect bytes.encode(moderator) == before
 }
 
@@ -98,6 +102,13 @@ test "an old save still loads, and the numbers that it issued can be answered" {
   expect moderator.retune().cutoffs.accept_from == 0.9
 }
 
+test "the numbers that an old save issued can be withdrawn" {
+  var moderator = old_save()
+  expect moderator.withdraw(Ticket(1)) fails :expired
+  moderator.withdraw(Ticket(2))
+  expect moderator.retune().withdrawn == 1
+}
+
 test "a ticket can be a key" {
   var moderator = Tuner.new(usual, 1)
   expect Set.of(issue(edit moderator, 2, 0.9)).size == 2
@@ -147,7 +158,9 @@ test "whichever saves are loaded, a ticket answers just an item with its place a
     for Held { ticket, place, score } in held {
       if place < stream.size - policy.window {
         expect moderator.record(ticket, :accept) fails :expired
+        expect moderator.withdraw(ticket) fails :expired
       } else if place < stream.size and stream[place] == score {
+        expect moderator.withdraw(ticket) succeeds
         expect_taken(edit moderator, [ticket], :accept)
       } else {
         expect_unknown(edit moderator, [ticket])

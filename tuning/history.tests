@@ -24,6 +24,7 @@ test "a ticket that was never issued is refused" {
   number = each(not_sent.number, 1, -1, Int.min_value(), Int.max_value())
   ticket = each(Ticket { ..not_sent, number }, Ticket(number))
   expect history.answer(ticket, :accept) fails :unknown
+  expect history.withdraw(ticket) fails :unknown
 }
 
 test "a ticket is refused unless it has its item's score" {
