@@ -8,7 +8,16 @@ import tuner {
 
 const scores: List<F64> = [-F64.infinity(), -1.0, -0.0, 0.0, 0.25, 0.5, 3.0, F64.infinity()]
 
-data Logged { score: F64, chance: F64, ticket: Ticket?, verdict: Verdict? = none }
+data Logged {
+  score: F64,
+  chance: F64,
+  ticket: Ticket?,
+  verdict: Verdict? = none,
+  is_withdrawn: Bool = false,
+}
+
+// Outside a check for drift, an item whose ticket is withdrawn counts as one that was never sent.
+fn Logged.is_sent(self) -> Bool { @ticket is not none and not @is_withdrawn }
 
 // A caller's side of the story. The policies are tiny, so that a short run reaches every rule.
 // `draws` has the tuner's seed, and `rng` makes the test's own choices.
@@ -91,19 +100,26 @@ fn Run.answer(edit self, at: Int) {
 
   @tuner.record(ticket, verdict)
   @log[at].verdict = verdict
+  @log[at].is_withdrawn = false
+}
+
+fn Run.withdraw(edit self, at: Int) {
+  ticket = @log[at].ticket else return
+  before = @tuner.cutoffs
+  @tuner.withdraw(ticket)
+  expect @tuner.cutoffs == before
+  if @log[at].verdict is none { @log[at].is_withdrawn = true }
 }
 
 fn Run.is_overdue(self, at: Int) -> Bool {
-  @log[at].ticket is not none
-    and @log[at].verdict is none
-    and @log.size - 1 - at >= @tuner.policy.patience
+  @log[at].is_sent() and @log[at].verdict is none and @log.size - 1 - at >= @tuner.policy.patience
 }
 
 // Returns the weighted error rate of a region, as the README defines it.
 fn Run.error_rate(self, side: Verdict, cutoffs: Cutoffs) -> F64? {
   var right = 0.0, wrong = 0.0, is_held = false
   for at, item in @log {
-    if item.ticket is not none and item.verdict is none and not @is_overdue(at) { is_held = true }
+    if item.is_sent() and item.verdict is none and not @is_overdue(at) { is_held = true }
     if not holds(cutoffs, side, item.score) { continue }
     if item.verdict == side and not is_held { right += 1.0 / item.chance }
     if @is_overdue(at) or (item.verdict is some(given) and given != side) {
@@ -135,7 +151,7 @@ fn Run.check_region(
   for at, inner in scores {
     if not is_new[at] { continue }
     tickets = @log.filter(
-      item => item.ticket is not none
+      item => item.is_sent()
         and holds(@tuner.cutoffs, side, item.score)
         and reaches(side, item.score, inner)
     )
@@ -163,11 +179,11 @@ fn reaches(side: Verdict, cutoff: Score?, score: F64) -> Bool {
 
 type Counted = right | wrong | not_yet
 
-// Returns each item that has a ticket, and how it counts for this side.
+// Returns each item that counts as sent, and how it counts for this side.
 fn Run.counted(self, side: Verdict) -> List<(Logged, Counted)> {
   var counted = List<(Logged, Counted)>(), is_held = false
   for at, item in @log {
-    if item.ticket is none { continue }
+    if not item.is_sent() { continue }
     if item.verdict is none and not @is_overdue(at) { is_held = true }
     is_wrong = @is_overdue(at) or (item.verdict is some(given) and given != side)
     counted.push((item, if is_wrong { :wrong } else if is_held { :not_yet } else { :right }))
@@ -345,6 +361,7 @@ fn Run.check(edit self, before: Cutoffs, report: Report) {
   expect not scores.any(score => Verdict.all.all(side => holds(report.cutoffs, side, score)))
   expect report.overdue
     == List.filled_by(@log.size, at => @is_overdue(at)).count(is_late => is_late)
+  expect report.withdrawn == @log.count(item => item.is_withdrawn)
 
   may_exceed = policy.priority is :capacity and report.conflict is not none
   @check_region(:accept, before, report.accept_errors, policy.accept_error_target, may_exceed)
@@ -402,7 +419,7 @@ fn Run.check_drift(self, side: Verdict, before: Cutoffs, reported: DriftCheck?) 
   expect check.floor.units == (floor * 1e6).floor().to_int_clamped(0, 1_000_000)
 
   counted = @counted(side)
-  older = counted[..counted.size - recent.count(item => item.ticket is not none)]
+  older = counted[..counted.size - recent.count(item => item.is_sent())]
   expect check.has_drifted
     == (check.floor > policy.error_target(side)
       and check.floor > @modeled_on(older, side, cutoff).bound)
@@ -413,7 +430,9 @@ fn Run.check_drift(self, side: Verdict, before: Cutoffs, reported: DriftCheck?) 
 fn Run.check_dropped(edit self, report: Report, kept: Size) {
   expect report.dropped == @log.size - kept
   for item in @log[..report.dropped] {
-    if item.ticket is some(ticket) { expect @tuner.record(ticket, :accept) fails :expired }
+    ticket = item.ticket else continue
+    expect @tuner.record(ticket, :accept) fails :expired
+    expect @tuner.withdraw(ticket) fails :expired
   }
 
   @log = copy @log.last_items(kept)
@@ -425,13 +444,17 @@ fn Run.new(policy: Policy, seed: Int, take rng: random.Rng) -> Run {
   Run { tuner: started, review_chance, draws: random.new(seed), rng }
 }
 
-// Some rounds' tickets are answered at once, and others late, twice or never.
+// Some rounds' tickets are answered at once, and others late, twice or never. In some, tickets
+// are withdrawn too, whatever has come of them.
 fn Run.work(edit self, fewer_than: Int) {
   diligence = one_of(edit @rng, [1.0, 1.0, 1.0, 0.9, 0.0])
+  withdrawing = one_of(edit @rng, [0.0, 0.0, 0.2, 0.8])
   for _ in 0..@rng.below(fewer_than) {
     @submit(one_of(edit @rng, scores))
     if @rng.chance(diligence) { @answer(@log.size - 1) }
     if @rng.chance(0.3) { @answer(@rng.below(@log.size)) }
+    if @rng.chance(withdrawing) { @withdraw(@log.size - 1) }
+    if @rng.chance(withdrawing) { @withdraw(@rng.below(@log.size)) }
   }
 }
 
@@ -465,7 +488,7 @@ fn Run.start_over(edit self) {
   @check(Cutoffs.closed(), report)
 }
 
-test "the rules hold through any run of scores, verdicts and policies" (seed: Int) {
+test "the rules hold through any run of scores, verdicts, withdrawals and policies" (seed: Int) {
   var rng = random.stream(seed, 1)
   policy = any_policy(edit rng)
   var run = Run.new(policy, seed, rng)

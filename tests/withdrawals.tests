@@ -184,3 +184,16 @@ test "an earlier save loads, and its tickets can be withdrawn" {
   report = loaded.retune()
   expect report == current.retune() and report.withdrawn == 200
 }
+
+test "a withdrawn ticket's item is in the forecast of the load, until it leaves the window" {
+  var moderator = started(Policy { ..usual, window: 2100, load_window: 400 })
+  _ = moderator.set_policy(Policy { ..moderator.policy, audit_share: 0.5 })
+  lost = moderator.feed(100, 0.5, none)
+  moderator.withdraw_all(lost)
+  report = moderator.retune()
+  expect report.load == 0.625 and report.withdrawn == 100
+
+  moderator.feed(2040, 0.5, :accept)
+  expect moderator.retune().withdrawn == 60
+  expect moderator.withdraw(lost[39]) fails :expired
+}

@@ -98,3 +98,10 @@ test "the recent items count toward making an older ticket overdue" {
   result = checked(older, many(160, good) + many(40, bad), Policy { ..usual, patience })
   expect result.has_drifted == has_drifted
 }
+
+test "an older ticket that's withdrawn is left out of their bound, and lets no recent one into it" {
+  recent = many(40, bad) + many(160, good)
+  policy = Policy { ..usual, patience: 50 }
+  expect not checked(many(100, good) + many(40, :waiting), recent, policy).has_drifted
+  expect checked(many(100, good) + many(40, :withdrawn), recent, policy).has_drifted
+}
