@@ -8,6 +8,9 @@ pub type Finding = right | wrong | pending | unseen
 
 pub data Observation { score: Score, chance: Chance, finding: Finding }
 
+// How many tickets' verdicts are no longer waited for.
+pub data Missing { overdue: Size, withdrawn: Size }
+
 // Returns what each item that was sent to a reviewer says of giving it this side's verdict. One
 // whose ticket is withdrawn counts as never sent.
 pub fn observe(items: Deque<Item>, side: Verdict, patience: Size) -> List<Observation> {
@@ -32,15 +35,10 @@ pub fn observe(items: Deque<Item>, side: Verdict, patience: Size) -> List<Observ
   // Reviewers may be slowest on the items that are wrong, so the verdicts that come back first are
   // no fair sample. One that agrees is held until every earlier ticket is answered, overdue or
   // withdrawn.
-  var first_held = first_in_time
-  while first_held < items.size and items[first_held].review is not :waiting {
-    invariant every at in first_in_time..first_held { items[at].review is not :waiting }
-
-    first_held += 1
-  }
-
+  var is_held = false
   var observations = List<Observation>()
   for at, item in items {
+    invariant is_held == any earlier in first_in_time..at { items[earlier].review is :waiting }
     invariant identical(
       observations,
       range_list(0, at)
@@ -61,8 +59,8 @@ pub fn observe(items: Deque<Item>, side: Verdict, patience: Size) -> List<Observ
       }
     }
 
-    finding =
-      finding_of(item.review, side, is_overdue: at < first_in_time, is_held: at >= first_held)
+    if item.review is :waiting and at >= first_in_time { is_held = true }
+    finding = finding_of(item.review, side, is_overdue: at < first_in_time, is_held)
     prove identical(observation_at(items.items(), at, side, patience), Observation {
       score: item.score,
       chance: item.chance,
@@ -101,21 +99,22 @@ pub fn observe_oldest(
   observations
 }
 
-pub fn count_overdue(items: Deque<Item>, patience: Size) -> Size {
-  claim result == range_list(0, items.size).count(at => is_overdue_at(items.items(), at, patience))
+// Both are counted in one pass, since a second would slow a retune by as much as a quarter.
+pub fn count_missing(items: Deque<Item>, patience: Size) -> Missing {
+  claim result.overdue
+    == range_list(0, items.size).count(at => is_overdue_at(items.items(), at, patience))
 
-  var overdue = 0
-  for at in 0..first_still_in_time(items, patience) {
+  first_in_time = first_still_in_time(items, patience)
+  var overdue = 0, withdrawn = 0
+  for at, item in items {
     invariant overdue == range_list(0, at).count(i => is_overdue_at(items.items(), i, patience))
 
-    overdue += Int(items[at].review is :waiting)
+    if item.review is :not_asked { continue }
+    overdue += Int(item.review is :waiting and at < first_in_time)
+    withdrawn += Int(item.review is :withdrawn)
   }
 
-  overdue
-}
-
-pub fn count_withdrawn(items: Deque<Item>) -> Size {
-  items.count(item => item.review is :withdrawn)
+  Missing { overdue, withdrawn }
 }
 
 // Returns the position of the oldest item that has fewer than `patience` items after it.

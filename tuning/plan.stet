@@ -10,8 +10,7 @@ import ./choice {
 import ./cutoffs { Cutoffs, Score, Verdict, are_apart, covers, widens }
 import ./drift { DriftCheck, has_grounds, is_checked }
 import ./evidence {
-  count_overdue, count_withdrawn, evidence_in, is_overdue_at, observe, tickets_between,
-  verdicts_between,
+  count_missing, evidence_in, is_overdue_at, observe, tickets_between, verdicts_between,
 }
 import ./history { Chance, Item }
 import ./tally { Tally }
@@ -305,6 +304,7 @@ pub fn plan(items: Deque<Item>, current: Cutoffs, policy: Policy) -> Report {
     1
   }
 
+  missing = count_missing(items, policy.patience)
   proof load_is_exact(cutoffs, review_chance, items.items(), latest, policy)
   proof narrower_is_over(options, pair, cutoffs, needed, items.items(), latest, policy)
   Report {
@@ -314,8 +314,8 @@ pub fn plan(items: Deque<Item>, current: Cutoffs, policy: Policy) -> Report {
     review_chance,
     load: traffic.load(policy.audit_share, review_chance),
     conflict,
-    overdue: count_overdue(items, policy.patience),
-    withdrawn: count_withdrawn(items),
+    overdue: missing.overdue,
+    withdrawn: missing.withdrawn,
   }
 }
 
