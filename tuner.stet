@@ -182,7 +182,29 @@ pub fn Tuner.record(edit self, ticket: Ticket, verdict: Verdict) fails TicketErr
 // counts as one that was never sent to a reviewer, unless a verdict comes after all. A check for
 // drift still has the ticket as an unanswered one. If it's answered or withdrawn already, nothing
 // changes.
-pub fn Tuner.withdraw(edit self, ticket: Ticket) fails TicketError { @history.withdraw(ticket) }
+pub fn Tuner.withdraw(edit self, ticket: Ticket) fails TicketError {
+  spec before = old @history
+
+  claim succeeds == before.can_answer(ticket)
+  claim if succeeds and before.item(ticket.number) is some(item) and item.review is :waiting {
+    identical(@history.item(ticket.number), Item { ..item, review: :withdrawn })
+  } else {
+    identical(self, old self)
+  }
+
+  // No verdict is lost or changed, and nor is any other item.
+  claim every number: Int {
+    if number != ticket.number or before.item(number)?.review is some(:answered(_)) {
+      identical(@history.item(number), before.item(number))
+    }
+  }
+
+  claim @history.items.size == before.items.size and @history.submitted() == before.submitted()
+  claim @history.first_scored() == before.first_scored()
+  claim identical(self, Tuner { ..old self, history: @history })
+
+  @history.withdraw(ticket)
+}
 
 // Resets both cutoffs from the verdicts in the window. If a region has drifted, the older items are
 // dropped first.

@@ -103,11 +103,17 @@ pub fn observe_oldest(
 pub fn count_missing(items: Deque<Item>, patience: Size) -> Missing {
   claim result.overdue
     == range_list(0, items.size).count(at => is_overdue_at(items.items(), at, patience))
+  claim result.withdrawn == items.items().count(item => item.review is :withdrawn)
+
+  // A ticket is overdue only if it's still waited for.
+  claim result.overdue <= items.items().count(item => item.review is :waiting)
 
   first_in_time = first_still_in_time(items, patience)
   var overdue = 0, withdrawn = 0
   for at, item in items {
     invariant overdue == range_list(0, at).count(i => is_overdue_at(items.items(), i, patience))
+    invariant withdrawn == items.items()[..at].count(seen => seen.review is :withdrawn)
+    invariant overdue <= items.items()[..at].count(seen => seen.review is :waiting)
 
     if item.review is :not_asked { continue }
     overdue += Int(item.review is :waiting and at < first_in_time)
@@ -173,7 +179,17 @@ spec fn observation_at(items: [Item], at: Int, side: Verdict, patience: Int) -> 
   Observation { score: item.score, chance: item.chance, finding }
 }
 
-// Whether this item has no answer yet, though `patience` more have come after it.
+// A withdrawn ticket is never overdue or an error, and holds nothing back. The evidence is just
+// what it would be if its item had never been sent.
+pub proof fn withdrawn_is_never_sent(items: [Item], at: Int, side: Verdict, patience: Int) {
+  require 0 <= at < items.size, items[at].review is :withdrawn
+
+  spec never_sent = items.with_item_at(at, Item { ..items[at], review: :not_asked })
+  claim not is_overdue_at(items, at, patience)
+  claim identical(evidence_in(items, side, patience), evidence_in(never_sent, side, patience))
+}
+
+// Whether this item is still waited for, though `patience` more have come after it.
 pub spec fn is_overdue_at(items: [Item], at: Int, patience: Int) -> Bool {
   items.get(at)?.review == :waiting and items.size - 1 - at >= patience
 }

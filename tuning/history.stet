@@ -116,6 +116,16 @@ pub fn History.answer(edit self, ticket: Ticket, verdict: Verdict) fails TicketE
 
 // Stops waiting for a verdict on this ticket. If it has one already, that stays.
 pub fn History.withdraw(edit self, ticket: Ticket) fails TicketError {
+  spec at = ticket.number - old @forgotten
+  spec before = (old @items).items()
+
+  claim succeeds == (old self).can_answer(ticket)
+  claim if succeeds and before[at].review is :waiting {
+    identical(@items.items(), before.with_item_at(at, Item { ..before[at], review: :withdrawn }))
+  } else {
+    identical(self, old self)
+  }
+
   position = @position_of(ticket)
   if @items[position].review is :waiting { @items[position].review = :withdrawn }
 }

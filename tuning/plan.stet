@@ -95,6 +95,7 @@ pub spec fn describes(report: Report, items: [Item], policy: Policy) -> Bool {
     and load.units
       == load_at(cutoffs.reject_up_to, cutoffs.accept_from, review_chance, items, policy)
     and overdue == range_list(0, items.size).count(at => is_overdue_at(items, at, policy.patience))
+    and report.withdrawn == items.count(item => item.review is :withdrawn)
 }
 
 // The formulas for the rate and the bound are the code's own, so only tests check those. A tuner's
