@@ -1,6 +1,7 @@
 // Retunes on a full window of a million items with distinct scores, which no test can afford.
+import bytes
 import random
-import tuner { Policy, Tuner, Verdict }
+import tuner { Policy, Ticket, Tuner, Verdict }
 
 const window = 1_000_000
 
@@ -51,7 +52,11 @@ fn main() -> u8 {
   Console.print("a load of {report.load}, in {Clock.monotonic() - started}")
   if report.conflict is none or report.review_chance < 1 { return 1 }
   if not (0.199 <= report.load <= 0.2) { return 1 }
-  if drops_stale_items(edit moderator, policy) { 0 } else { 1 }
+  if drops_stale_items(edit moderator, policy) and withdraws_every_ticket(edit moderator) {
+    0
+  } else {
+    1
+  }
 }
 
 // Both regions go wrong on the latest items, so that each has to be compared with its older ones.
@@ -72,4 +77,19 @@ fn drops_stale_items(edit moderator: Tuner, policy: Policy) -> Bool {
     and report.reject_drift?.has_drifted == true
     and report.dropped == window - recent
     and moderator.start_over().dropped == recent
+}
+
+// The regions are closed, so a whole window of items gets tickets. Nobody answers any of them.
+fn withdraws_every_ticket(edit moderator: Tuner) -> Bool {
+  var tickets = List<Ticket>()
+  for at in 0..window {
+    if moderator.submit(F64(at)) is :review(ticket) { tickets.push(ticket) }
+  }
+
+  started = Clock.monotonic()
+  for ticket in tickets { moderator.withdraw(ticket) }
+  report = moderator.retune()
+  Console.print("{report.withdrawn} withdrawn, in {Clock.monotonic() - started}")
+  var loaded = bytes.try_decode<Tuner>(bytes.encode(moderator)) else return false
+  report.withdrawn == window and report.overdue == 0 and loaded.retune() == report
 }

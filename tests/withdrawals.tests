@@ -1,6 +1,7 @@
 // Withdraws the tickets that nobody can answer.
 import bytes
 import codec
+import random
 import tuner { Cutoffs, DriftCheck, Errors, Policy, Report, Ticket, Tuner, Verdict }
 
 // Every item gets a ticket, so any seed will do.
@@ -196,4 +197,39 @@ test "a withdrawn ticket's item is in the forecast of the load, until it leaves 
   moderator.feed(2040, 0.5, :accept)
   expect moderator.retune().withdrawn == 60
   expect moderator.withdraw(lost[39]) fails :expired
+}
+
+// Returns the last report from 15 days of 10,000 items, in which 2% of the tickets are lost.
+fn run_with_losses(withdraws: Bool) -> Report {
+  policy = Policy {
+    accept_error_target: 0.01,
+    reject_error_target: 0.02,
+    capacity: 0.25,
+    priority: :error_targets,
+  }
+
+  var moderator = Tuner.new(policy, 1), world = random.new(2), report = moderator.retune()
+  for _ in 0..15 {
+    for _ in 0..10_000 {
+      (truth, mean) = if world.chance(0.6) { (Verdict.accept, 0.7) } else { (Verdict.reject, 0.3) }
+      :audit(_, ticket) | :review(ticket) =
+        moderator.submit(mean + 0.1 * world.normal()) else continue
+      if not world.chance(0.02) {
+        moderator.record(ticket, truth)
+      } else if withdraws {
+        moderator.withdraw(ticket)
+      }
+    }
+
+    report = moderator.retune()
+  }
+
+  report
+}
+
+test "losing 2% of the tickets has everything reviewed, unless they're withdrawn" {
+  set_time_limit(120s)
+  expect run_with_losses(withdraws: false).load == 1
+  report = run_with_losses(withdraws: true)
+  expect 0.07 <= report.load <= 0.11 and report.conflict is none
 }
