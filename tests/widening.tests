@@ -1,0 +1,123 @@
+// Tries to widen a region into scores that the verdicts don't back.
+import random
+import tuner { Cutoffs, Policy, Ticket, Tuner, Verdict }
+
+// Every item gets a ticket, so any seed will do.
+const usual = Policy {
+  accept_error_target: 0.1,
+  reject_error_target: 0.1,
+  capacity: 1,
+  priority: :error_targets,
+  audit_share: 1,
+  patience: 50,
+}
+
+const readme_policy = Policy {
+  accept_error_target: 0.01,
+  reject_error_target: 0.02,
+  capacity: 0.25,
+  priority: :capacity,
+}
+
+// Submits some items, and has a reviewer give this verdict on each one that's sent, if there is a
+// verdict. Returns their tickets.
+fn Tuner.feed(edit self, count: Size, score: F64, verdict: Verdict?) -> ignorable List<Ticket> {
+  var tickets = List<Ticket>()
+  for _ in 0..count {
+    :audit(_, ticket) | :review(ticket) = @submit(score) else continue
+    tickets.push(ticket)
+    if verdict is some(given) { @record(ticket, given) }
+  }
+
+  tickets
+}
+
+// Has seen 1,000 good items at 0.9 and then 1,000 bad ones at 0.1, and has opened both regions.
+fn started() -> Tuner {
+  var moderator = Tuner.new(usual, 1)
+  moderator.feed(1000, 0.9, :accept)
+  moderator.feed(1000, 0.1, :reject)
+  expect moderator.retune().cutoffs == Cutoffs.of(0.1, 0.9)
+  moderator
+}
+
+test "a region doesn't cross scores that reviewers all rejected, though its target has room" {
+  var moderator =
+    Tuner.new(Policy { ..usual, accept_error_target: 0.01, reject_error_target: 0.01 }, 1)
+  moderator.feed(90_000, 0.9, :accept)
+  moderator.feed(400, 0.8, :reject)
+  moderator.feed(400, 0.7, :accept)
+  expect moderator.retune().cutoffs.accept_from == 0.9
+}
+
+test "30 errors stop acceptance from widening, at one score or at many" {
+  var moderator = started()
+  spacing = each(0, 1)
+  for at in 0..30 { moderator.feed(1, F64(800 + at * spacing) / 1000.0, :reject) }
+  moderator.feed(60, 0.7, :accept)
+  expect moderator.retune().cutoffs == Cutoffs.of(0.1, 0.9)
+}
+
+test "30 errors stop rejection from widening" {
+  var moderator = started()
+  moderator.feed(30, 0.2, :accept)
+  moderator.feed(60, 0.3, :reject)
+  expect moderator.retune().cutoffs == Cutoffs.of(0.1, 0.9)
+}
+
+test "a region crosses scores whose errors lead by 29" {
+  (wrong, right) = each((29, 0), (30, 1))
+  var moderator = started()
+  moderator.feed(wrong, 0.8, :reject)
+  moderator.feed(right, 0.8, :accept)
+  moderator.feed(60, 0.7, :accept)
+  expect moderator.retune().cutoffs == Cutoffs.of(0.1, 0.7)
+}
+
+test "a region widens short of the scores that stop it" {
+  var moderator = started()
+  moderator.feed(30, 0.8, :reject)
+  moderator.feed(60, 0.7, :accept)
+  moderator.feed(40, 0.85, :accept)
+  expect moderator.retune().cutoffs == Cutoffs.of(0.1, 0.85)
+}
+
+test "overdue tickets stop a region as disagreeing verdicts do" {
+  (lost, cutoff) = each((30, 0.9), (29, 0.7))
+  var moderator = started()
+  moderator.feed(lost, 0.8, none)
+  moderator.feed(60, 0.7, :accept)
+  report = moderator.retune()
+  expect report.overdue == lost and report.cutoffs.accept_from == cutoff
+}
+
+test "a held verdict neither adds to the errors' lead nor takes from it" {
+  (wrong, cutoff) = each((30, 0.9), (29, 0.7))
+  var moderator = started()
+  moderator.feed(60, 0.7, :accept)
+  moderator.feed(wrong, 0.8, :reject)
+  moderator.feed(1, 0.5, none)
+  moderator.feed(5, 0.8, :accept)
+  expect moderator.retune().cutoffs.accept_from == cutoff
+}
+
+test "errors that a region already holds don't stop it" {
+  var moderator = started()
+  moderator.feed(40, 0.95, :reject)
+  moderator.feed(60, 0.7, :accept)
+  expect moderator.retune().cutoffs.accept_from == 0.7
+}
+
+test "with the README's scores the wrong way round, no bad item is accepted" {
+  set_time_limit(120s)
+  var moderator = Tuner.new(readme_policy, 1), world = random.new(1)
+  for _ in 0..10 {
+    for _ in 0..10_000 {
+      (truth, mean) = if world.chance(0.6) { (Verdict.accept, 0.7) } else { (Verdict.reject, 0.3) }
+      moderator.feed(1, -(mean + 0.1 * world.normal()), truth)
+    }
+
+    report = moderator.retune()
+    expect report.cutoffs == Cutoffs.closed() and report.conflict is not none
+  }
+}
