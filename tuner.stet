@@ -217,7 +217,7 @@ pub fn Tuner.retune(edit self) -> Report {
     plan.is_real(conflict, old @cutoffs, @history.items, @policy)
   }
 
-  claim plan.is_backed_move(old @cutoffs, @cutoffs, @history.items.items(), @policy.min_verdicts)
+  claim plan.is_backed_move(old @cutoffs, @cutoffs, @history.items.items(), @policy)
 
   // Drift is judged at the cutoffs that were in force, before anything is dropped.
   claim plan.checks_drift(result, old @cutoffs, (old @history.items).items(), @policy)
@@ -270,9 +270,7 @@ pub fn Tuner.set_policy(edit self, policy: Policy) -> Report fails PolicyError {
       and identical(@rng, old @rng)
   }
 
-  claim if succeeds {
-    plan.is_backed_move(old @cutoffs, @cutoffs, @history.items.items(), policy.min_verdicts)
-  }
+  claim if succeeds { plan.is_backed_move(old @cutoffs, @cutoffs, @history.items.items(), policy) }
 
   if policy.problem() is some(problem) { fail problem }
   @policy = policy

@@ -30,6 +30,9 @@ data Run {
 
   // The chance that a reviewer accepts a positive score, or rejects any other.
   agreement: F64 = 0.85,
+
+  // The scores at which a reviewer does the opposite.
+  patch: List<F64> = [],
 }
 
 fn one_of<T: Copy>(edit rng: random.Rng, choices: [T]) -> T { choices[rng.below(choices.size)] }
@@ -92,12 +95,8 @@ fn Run.forget(edit self) { @log = copy @log.last_items(@tuner.policy.window) }
 
 fn Run.answer(edit self, at: Int) {
   ticket = @log[at].ticket else return
-  verdict: Verdict = if (@log[at].score > 0.0) == @rng.chance(@agreement) {
-    :accept
-  } else {
-    :reject
-  }
-
+  is_good = (@log[at].score > 0.0) != @patch.has(@log[at].score)
+  verdict: Verdict = if is_good == @rng.chance(@agreement) { :accept } else { :reject }
   @tuner.record(ticket, verdict)
   @log[at].verdict = verdict
   @log[at].is_withdrawn = false
@@ -217,6 +216,18 @@ fn Run.modeled_on(self, tickets: [(Logged, Counted)], side: Verdict, cutoff: Sco
   Modeled { cutoff, right, bound: Share.units(units) }
 }
 
+// Whether errors outnumber agreeing verdicts by 30 or more in some range of the added scores.
+fn crosses_bad_range(side: Verdict, from: Score?, to: Score, tickets: [(Logged, Counted)]) -> Bool {
+  added = tickets.filter(
+    ((item, _)) => reaches(side, to, item.score) and not reaches(side, from, item.score)
+  )
+  scores.any(low => scores.any(high => {
+    errors = added.count(((item, how)) => low <= item.score <= high and how is :wrong)
+    agreeing = added.count(((item, how)) => low <= item.score <= high and how is :right)
+    errors - agreeing >= 30
+  }))
+}
+
 // Returns the regions that a retune may choose from: the closed one, the one that it had, a
 // narrower one that ends at a ticket's score, or a wider one at the end of a backed step.
 fn Run.choices(self, side: Verdict, before: Score?) -> List<Modeled> {
@@ -232,6 +243,7 @@ fn Run.choices(self, side: Verdict, before: Score?) -> List<Modeled> {
         outer = step.filter(((item, _)) => reaches(side, item.score, inner))
         2 * outer.count(((_, how)) => how is :right) >= outer.size
       })
+      and not crosses_bad_range(side, before, score, counted)
 
     if is_step { step_from = score }
     if is_step or reaches(side, before, score) { cutoffs.push(score) }
@@ -538,4 +550,28 @@ test "the rules hold through drift and starting over" (seed: Int) {
 test "those runs do reach drift" {
   set_time_limit(120s)
   expect List.filled_by(20, seed => run_with_drift(seed)).sum() >= 5
+}
+
+// A range of scores can only stop a region if it has dozens of tickets, so these runs start over
+// often, and fill most of a long window before they retune. Their targets leave room to cross it.
+test "the rules hold when patches of scores go the other way" (seed: Int) {
+  set_time_limit(120s)
+  var rng = random.stream(seed, 1)
+  policy = Policy {
+    ..any_policy(edit rng),
+    accept_error_target: one_of(edit rng, [Share(0.4), 0.7, 1]),
+    reject_error_target: one_of(edit rng, [Share(0.4), 0.7, 1]),
+    window: 600,
+  }
+
+  var run = Run.new(policy, seed, rng)
+  for _ in 0..4 {
+    run.start_over()
+    run.agreement = one_of(edit run.rng, [0.85, 1.0])
+    run.patch = List.filled_by(run.rng.between(1, 3), _ => one_of(edit run.rng, scores))
+    for _ in 0..2 {
+      run.work(700)
+      run.retune(none)
+    }
+  }
 }

@@ -3,7 +3,7 @@
 part proofs/candidates
 
 import ./cutoffs { Score, Verdict, covers, widens }
-import ./evidence { Observation, observed_between, right_between }
+import ./evidence { Observation, error_lead_between, observed_between, right_between }
 import ./policy { Count }
 import ./tally { Tally, tallied }
 
@@ -180,7 +180,7 @@ pub spec fn in_order(side: Verdict, observations: [Observation]) -> [Observation
 }
 
 // The scores that a step adds have enough agreeing verdicts. From any of them to its end, those are
-// at least half of the tickets.
+// at least half of the tickets. It crosses no bad range on the way.
 pub spec fn is_backed_step(
   side: Verdict,
   from: Score?,
@@ -190,10 +190,28 @@ pub spec fn is_backed_step(
 ) -> Bool {
   opaque
 
-  right_between(side, from, to, observations) >= min_verdicts and every inner: Score? {
-    widens(side, inner, from)
-      or 2 * right_between(side, inner, to, observations)
-        >= observed_between(side, inner, to, observations)
+  right_between(side, from, to, observations) >= min_verdicts
+    and crosses_no_bad_range(side, from, to, observations)
+    and every inner: Score? {
+      widens(side, inner, from)
+        or 2 * right_between(side, inner, to, observations)
+          >= observed_between(side, inner, to, observations)
+    }
+}
+
+// In no range of the added scores do the errors outnumber the agreeing verdicts by 30 or more.
+pub spec fn crosses_no_bad_range(
+  side: Verdict,
+  from: Score?,
+  to: Score?,
+  observations: [Observation],
+) -> Bool {
+  every inner: Score? {
+    every outer: Score? {
+      widens(side, inner, from)
+        or widens(side, to, outer)
+        or error_lead_between(side, inner, outer, observations) < 30
+    }
   }
 }
 

@@ -235,3 +235,17 @@ pub spec fn right_between(
       and not covers(side, from, seen.score)
   )
 }
+
+// How far the errors outnumber those.
+pub spec fn error_lead_between(
+  side: Verdict,
+  from: Score?,
+  to: Score?,
+  observations: [Observation],
+) -> Int {
+  observations.count(
+    seen => seen.finding is :wrong
+      and covers(side, to, seen.score)
+      and not covers(side, from, seen.score)
+  ) - right_between(side, from, to, observations)
+}

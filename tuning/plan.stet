@@ -2,7 +2,7 @@
 
 part proofs/plan
 
-import ./candidates { Candidate, candidates_for, in_order, tally_within }
+import ./candidates { Candidate, candidates_for, crosses_no_bad_range, in_order, tally_within }
 import ./choice {
   Limits, Option, Options, Pair, best_pair, handed_back, is_in_order, is_narrowest, is_no_better,
   starts_closed, stretched_pair,
@@ -240,26 +240,23 @@ spec fn is_on_target(
     and errors_at(:reject, reject_up_to, items, policy).bound <= policy.reject_error_target
 }
 
-pub spec fn is_backed_move(from: Cutoffs, to: Cutoffs, items: [Item], min_verdicts: Int) -> Bool {
-  is_backed(:accept, from.accept_from, to.accept_from, items, min_verdicts)
-    and is_backed(:reject, from.reject_up_to, to.reject_up_to, items, min_verdicts)
+pub spec fn is_backed_move(from: Cutoffs, to: Cutoffs, items: [Item], policy: Policy) -> Bool {
+  is_backed(:accept, from.accept_from, to.accept_from, items, policy)
+    and is_backed(:reject, from.reject_up_to, to.reject_up_to, items, policy)
 }
 
 // A region doesn't widen, unless reviewers gave its verdict to enough items among the added scores.
 // They also gave it to at least half of the tickets between the new cutoff and any of those scores,
-// so the verdicts on safer scores can't make up for the ones at the region's new edge.
-spec fn is_backed(
-  side: Verdict,
-  from: Score?,
-  to: Score?,
-  items: [Item],
-  min_verdicts: Int,
-) -> Bool {
+// so the verdicts on safer scores can't make up for the ones at the region's new edge. Nor can
+// those at the new edge make up for a bad range on the way.
+spec fn is_backed(side: Verdict, from: Score?, to: Score?, items: [Item], policy: Policy) -> Bool {
   if not widens(side, from, to) { return true }
-  verdicts_between(side, from, to, items) >= min_verdicts and every inner: Score? {
-    widens(side, inner, from)
-      or 2 * verdicts_between(side, inner, to, items) >= tickets_between(side, inner, to, items)
-  }
+  verdicts_between(side, from, to, items) >= policy.min_verdicts
+    and crosses_no_bad_range(side, from, to, evidence_in(items, side, policy.patience))
+    and every inner: Score? {
+      widens(side, inner, from)
+        or 2 * verdicts_between(side, inner, to, items) >= tickets_between(side, inner, to, items)
+    }
 }
 
 pub fn plan(items: Deque<Item>, current: Cutoffs, policy: Policy) -> Report {
@@ -270,7 +267,7 @@ pub fn plan(items: Deque<Item>, current: Cutoffs, policy: Policy) -> Report {
   claim defers_least(result, items.items(), policy)
   claim hands_back_enough(result, current, items, policy)
   claim if result.conflict is some(conflict) { is_real(conflict, current, items, policy) }
-  claim is_backed_move(current, result.cutoffs, items.items(), policy.min_verdicts)
+  claim is_backed_move(current, result.cutoffs, items.items(), policy)
 
   latest = latest_scores(items, policy.load_window).sorted()
   options = Options {
@@ -352,7 +349,7 @@ fn options_for(
   }
 
   claim every option in result {
-    is_backed(side, current, option.cutoff, items.items(), policy.min_verdicts)
+    is_backed(side, current, option.cutoff, items.items(), policy)
   }
 
   claim every option in result {
