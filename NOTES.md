@@ -18,10 +18,12 @@
 12. An unanswered ticket is never a sign of drift.
 13. A withdrawn ticket is never overdue, and never counts as an error.
 14. Withdrawing never removes or changes a verdict, and never changes another item.
+15. Whatever the priority, a region never widens across a range of the added scores in which its errors outnumber its agreeing verdicts by 30 or more.
 
 ## Other rules that a user would notice
-- A region doesn't widen into scores where it's mostly wrong, even if its target has room. So a conflict can be reported, or items deferred, where the targets alone would allow an automatic decision.
+- The rules on widening apply even if a region's target has room. So a conflict can be reported, or items deferred, where the targets alone would allow an automatic decision.
 - A step may cross scores that no ticket has had.
+- The lead of 30 errors that stops a widening is fixed, and doesn't follow `min_verdicts`.
 - With capacity first, errors have no ceiling, and the excess is deferred if too few scores are backed.
 - Every item in the window counts alike, however old it is.
 - A target is a share of the region's own decisions, and not of all the bad or good items.

@@ -270,7 +270,9 @@ pub fn Tuner.set_policy(edit self, policy: Policy) -> Report fails PolicyError {
       and identical(@rng, old @rng)
   }
 
-  claim if succeeds { plan.is_backed_move(old @cutoffs, @cutoffs, @history.items.items(), policy) }
+  claim if succeeds {
+    plan.is_backed_move(old @cutoffs, @cutoffs, @history.items.items(), policy)
+  }
 
   if policy.problem() is some(problem) { fail problem }
   @policy = policy

@@ -10,6 +10,9 @@ import ./tally { Tally, tallied }
 // The tally is of all the observations that the region would hold.
 pub data Candidate { cutoff: Score?, tally: Tally }
 
+// A range of scores is bad if its errors outnumber its agreeing verdicts by this many.
+const bad_range_lead = 30
+
 // Returns the candidates from narrowest to widest. The first is always the closed region.
 pub fn candidates_for(
   side: Verdict,
@@ -71,6 +74,7 @@ pub fn candidates_for(
 // A region widens in steps. Each needs enough agreeing verdicts among its own scores, so that a
 // long record further in can't carry the region into scores that nobody has looked at. For the same
 // reason, they have to be at least half of the tickets, counting from any of its scores to its end.
+// The steps stop short of the first bad range, however many verdicts agree beyond it.
 //
 // The region holds the observations before `edge` now, and `inside` is their tally.
 fn widenings(
@@ -109,6 +113,9 @@ fn widenings(
   // How many more agreeing verdicts it would take to match the other tickets. A surplus isn't
   // carried past its own score, so it can't make up for tickets further out.
   var shortfall = 0
+
+  // The most that errors outnumber agreeing verdicts, in a range that ends at the latest score.
+  var error_lead = 0
   spec var start = edge
   for at in edge..ordered.size {
     invariant edge <= start <= at and holds_first(side, reached(current, steps), ordered, start)
@@ -117,6 +124,11 @@ fn widenings(
       not starts_tie(ordered, from) or shortfall_in(ordered[from..at]) <= shortfall
     }
 
+    invariant every from in edge..=at {
+      not starts_tie(ordered, from) or error_lead_in(ordered[from..at]) <= error_lead
+    }
+
+    invariant has_no_bad_range(ordered, edge, at)
     invariant every step in steps {
       at == ordered.size or not widens(side, ordered[at].score, step.cutoff)
     }
@@ -127,7 +139,11 @@ fn widenings(
     tally.add(seen)
     if seen.finding is :right { agreeing += 1 }
     shortfall += if seen.finding is :right { -1 } else { 1 }
-    if not ends_tie(ordered, at) or shortfall > 0 { continue }
+    error_lead += Int(seen.finding is :wrong) - Int(seen.finding is :right)
+    if not ends_tie(ordered, at) { continue }
+    if error_lead >= bad_range_lead { break }
+    error_lead = max(error_lead, 0)
+    if shortfall > 0 { continue }
     shortfall = 0
     if agreeing >= min_verdicts {
       proof tally_of_first(side, seen.score, ordered, at + 1)

@@ -35,6 +35,7 @@ proof fn count_between(
   claim right_between(side, from, to, ordered)
     == ordered[start..end].count(seen => seen.finding is :right)
   claim observed_between(side, from, to, ordered) == end - start
+  claim error_lead_between(side, from, to, ordered) == error_lead_in(ordered[start..end])
 }
 
 spec fn reached(current: Score?, steps: [Candidate]) -> Score? {
@@ -49,6 +50,20 @@ spec fn starts_tie(ordered: [Observation], at: Int) -> Bool {
 // How far the agreeing verdicts fall short of the other tickets.
 spec fn shortfall_in(observations: [Observation]) -> Int {
   observations.size - 2 * observations.count(seen => seen.finding is :right)
+}
+
+spec fn error_lead_in(observations: [Observation]) -> Int {
+  observations.count(seen => seen.finding is :wrong)
+    - observations.count(seen => seen.finding is :right)
+}
+
+spec fn has_no_bad_range(ordered: [Observation], start: Int, end: Int) -> Bool {
+  0 <= start <= end <= ordered.size and every to in start..=end {
+    every from in start..to {
+      not (starts_tie(ordered, from) and starts_tie(ordered, to))
+        or error_lead_in(ordered[from..to]) < 30
+    }
+  }
 }
 
 // How many of the observations a region with this cutoff would hold.
@@ -74,9 +89,23 @@ proof fn step_is_backed(
     not starts_tie(ordered, at) or shortfall_in(ordered[at..end]) <= 0
   }
 
+  require has_no_bad_range(ordered, start, end)
+
   claim is_backed_step(side, from, to, ordered, min_verdicts)
 
   count_between(side, from, to, ordered, start, end)
+  prove every inner: Score? {
+    every outer: Score? {
+      widens(side, inner, from)
+        or widens(side, to, outer)
+        or error_lead_between(side, inner, outer, ordered) < 30
+    }
+  } by {
+    first = held_by(side, inner, ordered)
+    after = held_by(side, outer, ordered)
+    if first <= after { count_between(side, inner, outer, ordered, first, after) }
+  }
+
   prove every inner: Score? {
     widens(side, inner, from)
       or 2 * right_between(side, inner, to, ordered) >= observed_between(side, inner, to, ordered)
