@@ -177,15 +177,13 @@ test "a stray verdict doesn't carry a region past scores that reviewers haven't 
   expect tuner.retune().cutoffs.accept_from == 0.9
 }
 
-// NOTES.md asks the owner about this case.
-test "a step can cross scores whose tickets were all withdrawn, but they don't back it" {
-  (near, cutoff) = each((29, 0.1), (28, 0.9))
-  var tuner = with_stray_verdict(near)
+test "a stray verdict doesn't carry a region past scores whose tickets were withdrawn" {
+  var tuner = with_stray_verdict(near: each(29, 28))
   for _ in 0..30 {
     tuner.withdraw(ticket_of(tuner.submit(0.3)) else panic("0.3 is reviewed"))
   }
 
-  expect tuner.retune().cutoffs.accept_from == cutoff
+  expect tuner.retune().cutoffs.accept_from == 0.9
 }
 
 test "with capacity first, scores that reviewers rejected are deferred, and not accepted" {

@@ -121,3 +121,33 @@ test "with the README's scores the wrong way round, no bad item is accepted" {
     expect report.cutoffs == Cutoffs.closed() and report.conflict is not none
   }
 }
+
+fn Tuner.feed_withdrawn(edit self, count: Size, score: F64) {
+  for ticket in @feed(count, score, none) { @withdraw(ticket) }
+}
+
+test "withdrawing doesn't let a region widen on one verdict in 200 tickets" {
+  var moderator = started()
+  moderator.feed_withdrawn(199, 0.5)
+  moderator.feed(1, 0.5, :accept)
+  moderator.feed(29, 0.89, :accept)
+  moderator.feed(60, 0.9, :accept)
+  report = moderator.retune()
+  expect report.cutoffs.accept_from == 0.9 and report.withdrawn == 199 and report.overdue == 0
+}
+
+test "a region widens if half of the tickets agree, counting the withdrawn ones" {
+  (withdrawn, cutoff) = each((100, 0.5), (101, 0.9))
+  var moderator = started()
+  moderator.feed_withdrawn(withdrawn, 0.5)
+  moderator.feed(100, 0.5, :accept)
+  expect moderator.retune().cutoffs.accept_from == cutoff
+}
+
+test "withdrawn tickets aren't errors, so they don't make a range bad" {
+  var moderator = started()
+  moderator.feed_withdrawn(100, 0.8)
+  moderator.feed(100, 0.7, :accept)
+  report = moderator.retune()
+  expect report.cutoffs.accept_from == 0.7 and report.accept_errors.rate == 0
+}
