@@ -16,7 +16,7 @@ data Logged {
   is_withdrawn: Bool = false,
 }
 
-// Outside a check for drift, an item whose ticket is withdrawn counts as one that was never sent.
+// In the rates and bounds, an item whose ticket is withdrawn counts as one that was never sent.
 fn Logged.is_sent(self) -> Bool { @ticket is not none and not @is_withdrawn }
 
 // A caller's side of the story. The policies are tiny, so that a short run reaches every rule.
@@ -150,7 +150,7 @@ fn Run.check_region(
   for at, inner in scores {
     if not is_new[at] { continue }
     tickets = @log.filter(
-      item => item.is_sent()
+      item => item.ticket is not none
         and holds(@tuner.cutoffs, side, item.score)
         and reaches(side, item.score, inner)
     )
@@ -232,10 +232,13 @@ fn crosses_bad_range(side: Verdict, from: Score?, to: Score, tickets: [(Logged, 
 // narrower one that ends at a ticket's score, or a wider one at the end of a backed step.
 fn Run.choices(self, side: Verdict, before: Score?) -> List<Modeled> {
   counted = @counted(side)
+
+  // A withdrawn ticket is among those that half must agree on, as an unanswered one is.
+  tickets = counted + @log.filter(item => item.is_withdrawn).map(item => (item, Counted.not_yet))
   var cutoffs: List<Score?> = [none, before], step_from = before
   for score in if side is :accept { scores.reversed() } else { scores } {
     if not counted.any(((item, _)) => item.score == score) { continue }
-    step = counted.filter(
+    step = tickets.filter(
       ((item, _)) => reaches(side, score, item.score) and not reaches(side, step_from, item.score)
     )
     is_step = step.count(((_, how)) => how is :right) >= @tuner.policy.min_verdicts

@@ -203,10 +203,10 @@ pub spec fn verdicts_between(side: Verdict, from: Score?, to: Score?, items: [It
   )
 }
 
-// How many tickets there are among those same scores, apart from withdrawn ones.
+// How many items were sent to a reviewer, among those same scores.
 pub spec fn tickets_between(side: Verdict, from: Score?, to: Score?, items: [Item]) -> Int {
   items.count(
-    item => item.review is :waiting | :answered(_)
+    item => item.review is not :not_asked
       and covers(side, to, item.score)
       and not covers(side, from, item.score)
   )
