@@ -1,13 +1,13 @@
 # Notes
 
 ## Open questions about the spec
-- **Does a withdrawn ticket count against a widening, as an unanswered one does in rule 4?** It doesn't, since its item counts as one that was never sent to a reviewer, everywhere but in a check for drift. So a step can cross scores whose tickets were all withdrawn, as it can cross scores that no ticket has had. If it did count, a withdrawn ticket could go on blocking a step until it left the window.
+None.
 
 ## Rules that must always hold
 1. No score is both accepted and rejected automatically.
 2. Under the same cutoffs, equal scores fall in the same region.
 3. An item that nobody has reviewed never counts as a correct decision.
-4. An automatic region widens only into scores that enough verdicts back, whatever the priority. Verdicts on safer scores never make up for tickets further out that disagree or are unanswered.
+4. An automatic region widens only into scores that enough verdicts back, whatever the priority. Verdicts on safer scores never make up for tickets further out that disagree, are unanswered or are withdrawn.
 5. A verdict counts once, weighted by how unlikely its item was to be seen when it was submitted.
 6. If my error targets need more review than I have, I'm told.
 7. The priority that I declared is kept: either no region is over its error target, or the planned review fits my capacity.
@@ -43,6 +43,7 @@
 - A bare number is trusted for an item from an earlier version's save. If that version had already issued the number twice, after a crash, nothing can tell the two apart, and rule 8 isn't kept for it until the item leaves the window.
 - A region's recent tickets are all those whose scores it holds at the check, even if they were issued for review before it held them.
 - The recent items count toward making an older ticket overdue, in the bound on the older items alone. So an older ticket counts there just as it does in a report.
+- A withdrawn ticket counts against a widening until it's answered or leaves the window. A region doesn't narrow to a score whose tickets are all withdrawn.
 - A withdrawn ticket among the older items is left out of their bound. So withdrawing overdue ones can lower it enough for the recent verdicts to show drift.
 - The share of recent tickets that disagreed is rounded up to a millionth, as an error rate is.
 - A policy change checks for drift under the new policy. If its window is smaller, the items that no longer fit leave first, and aren't counted as stale.

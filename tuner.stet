@@ -179,9 +179,9 @@ pub fn Tuner.record(edit self, ticket: Ticket, verdict: Verdict) fails TicketErr
 }
 
 // Gives up on a ticket that nobody can answer, as when its item has been deleted. The item then
-// counts as one that was never sent to a reviewer, unless a verdict comes after all. A check for
-// drift still has the ticket as an unanswered one. If it's answered or withdrawn already, nothing
-// changes.
+// counts as one that was never sent to a reviewer, unless a verdict comes after all. But it's still
+// among the tickets that half must agree on in a widening, and a check for drift has it as an
+// unanswered one. If it's answered or withdrawn already, nothing changes.
 pub fn Tuner.withdraw(edit self, ticket: Ticket) fails TicketError {
   spec before = old @history
 

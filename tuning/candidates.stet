@@ -1,9 +1,11 @@
 // The cutoffs that one automatic region could move to, and the evidence for each.
 
-part proofs/candidates
+part proofs/candidates, proofs/sorting
 
 import ./cutoffs { Score, Verdict, covers, widens }
-import ./evidence { Observation, error_lead_between, observed_between, right_between }
+import ./evidence {
+  Observation, error_lead_between, not_withdrawn, observed_between, right_between,
+}
 import ./policy { Count }
 import ./tally { Tally, tallied }
 
@@ -39,7 +41,8 @@ pub fn candidates_for(
   prove holds_first(side, current, ordered, edge)
   var candidates: List<Candidate> = [Candidate { cutoff: none, tally: Tally {} }], tally = Tally {}
 
-  // A region may narrow to any score, or stay as it is.
+  // A region may stay as it is, or narrow to any score that has a ticket which isn't withdrawn.
+  var has_ticket = false
   for at in 0..edge {
     invariant identical(tally, tallied(ordered[..at]))
     invariant every candidate in candidates { not widens(side, current, candidate.cutoff) }
@@ -53,10 +56,14 @@ pub fn candidates_for(
 
     seen = ordered[at]
     tally.add(seen)
-    if ends_tie(ordered, at) and seen.score != current {
+    if seen.finding is not :withdrawn { has_ticket = true }
+    if not ends_tie(ordered, at) { continue }
+    if has_ticket and seen.score != current {
       proof tally_of_first(side, seen.score, ordered, at + 1)
       candidates.push(Candidate { cutoff: seen.score, tally })
     }
+
+    has_ticket = false
   }
 
   proof tally_of_first(side, current, ordered, edge)
@@ -193,6 +200,16 @@ pub spec fn in_order(side: Verdict, observations: [Observation]) -> [Observation
     :accept => observations.sorted_by(seen => -seen.score)
     :reject => observations.sorted_by(seen => seen.score)
   }
+}
+
+pub proof fn tally_ignores_withdrawn(side: Verdict, cutoff: Score?, observations: [Observation]) {
+  claim identical(
+    tally_within(side, cutoff, in_order(side, observations)),
+    tally_within(side, cutoff, in_order(side, not_withdrawn(observations))),
+  )
+
+  sorting_ignores_withdrawn(side, observations)
+  withdrawn_add_nothing(side, cutoff, in_order(side, observations))
 }
 
 // The scores that a step adds have enough agreeing verdicts. From any of them to its end, those are

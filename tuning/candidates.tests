@@ -26,7 +26,7 @@ test "a long record doesn't carry a region into a score with few verdicts" {
 }
 
 test "only verdicts that agree back a step" {
-  finding = each(Finding.wrong, :pending)
+  finding = each(Finding.wrong, :pending, :withdrawn)
   expect cutoffs_for(:accept, none, [(2, 0.9, :right), (1, 0.9, finding)]) == []
 }
 
@@ -41,7 +41,7 @@ test "a step answers for its own pending tickets, and not for an earlier step's"
 }
 
 test "the verdicts on safer scores don't make up for tickets further out" {
-  finding = each(Finding.wrong, :pending)
+  finding = each(Finding.wrong, :pending, :withdrawn)
   runs: List<(Size, Score, Finding)> = [(2, 0.9, :right), (2, 0.5, finding), (1, 0.1, :right)]
   expect cutoffs_for(:accept, none, runs) == []
   expect cutoffs_for(:accept, none, runs + [(1, 0.0, :right)]) == [0.0]
@@ -57,6 +57,15 @@ test "equal scores make up for each other, in either order" {
 test "a region may narrow or stay without any backing" {
   expect cutoffs_for(:accept, 0.5, [(1, 0.7, :wrong), (1, 0.9, :right)]) == [0.9, 0.7, 0.5]
   expect cutoffs_for(:reject, 0.5, []) == [0.5]
+}
+
+test "a region doesn't narrow to a score whose tickets are all withdrawn" {
+  runs: List<(Size, Score, Finding)> = [
+    (1, 0.9, :right),
+    (1, 0.9, :withdrawn),
+    (2, 0.7, :withdrawn),
+  ]
+  expect cutoffs_for(:accept, 0.5, each(runs, runs.reversed())) == [0.9, 0.5]
 }
 
 // With so few scores, most lists have ties. Two of them are equal but have different bits.

@@ -3,16 +3,17 @@
 import ./cutoffs { Score, Verdict, covers }
 import ./history { Chance, Item, Review }
 
-// What one item says of an automatic decision. An item that's `unseen` or `pending` says nothing.
-pub type Finding = right | wrong | pending | unseen
+// What one item says of an automatic decision. Only one that's `right` or `wrong` counts toward an
+// error rate. One that's `pending` or `withdrawn` is still a ticket that a widening has to answer
+// for.
+pub type Finding = right | wrong | pending | withdrawn | unseen
 
 pub data Observation { score: Score, chance: Chance, finding: Finding }
 
 // How many tickets' verdicts are no longer waited for.
 pub data Missing { overdue: Size, withdrawn: Size }
 
-// Returns what each item that was sent to a reviewer says of giving it this side's verdict. One
-// whose ticket is withdrawn counts as never sent.
+// Returns what each item that was sent to a reviewer says of giving it this side's verdict.
 pub fn observe(items: Deque<Item>, side: Verdict, patience: Size) -> List<Observation> {
   claim identical(result, evidence_in(items.items(), side, patience))
 
@@ -90,7 +91,7 @@ pub fn observe_oldest(
   for at in 0..count {
     invariant tickets == oldest_evidence_in(items.items(), at, side, patience).size
 
-    tickets += Int(items[at].review is :waiting | :answered(_))
+    tickets += Int(items[at].review is not :not_asked)
   }
 
   prove range_list(0, items.size) == range_list(0, count) + range_list(count, items.size)
@@ -132,14 +133,15 @@ fn finding_of(review: Review, side: Verdict, is_overdue: Bool, is_held: Bool) ->
   claim if review is :answered(verdict) and verdict != side { result is :wrong }
 
   match review {
-    :not_asked | :withdrawn => :unseen
+    :not_asked => :unseen
+    :withdrawn => :withdrawn
     :waiting => if is_overdue { :wrong } else { :pending }
     :answered(verdict) if verdict != side => :wrong
     :answered(_) => if is_held { :pending } else { :right }
   }
 }
 
-// The README's rules on missing verdicts. Each ticket appears once, unless it's withdrawn.
+// The README's rules on missing verdicts. Each item that was sent to a reviewer appears once.
 pub spec fn evidence_in(items: [Item], side: Verdict, patience: Int) -> [Observation] {
   range_list(0, items.size)
     .map(at => observation_at(items, at, side, patience))
@@ -163,8 +165,10 @@ spec fn observation_at(items: [Item], at: Int, side: Verdict, patience: Int) -> 
   require 0 <= at < items.size
 
   item = items[at]
-  finding: Finding = if item.review is :not_asked | :withdrawn {
+  finding: Finding = if item.review is :not_asked {
     :unseen
+  } else if item.review is :withdrawn {
+    :withdrawn
   } else if is_overdue_at(items, at, patience)
       or (item.review is :answered(given) and given != side) {
     :wrong
@@ -179,14 +183,36 @@ spec fn observation_at(items: [Item], at: Int, side: Verdict, patience: Int) -> 
   Observation { score: item.score, chance: item.chance, finding }
 }
 
-// A withdrawn ticket is never overdue or an error, and holds nothing back. The evidence is just
-// what it would be if its item had never been sent.
+// A withdrawn ticket is never overdue or an error, and holds nothing back. The other tickets'
+// evidence is just what it would be if its item had never been sent.
 pub proof fn withdrawn_is_never_sent(items: [Item], at: Int, side: Verdict, patience: Int) {
   require 0 <= at < items.size, items[at].review is :withdrawn
 
   spec never_sent = items.with_item_at(at, Item { ..items[at], review: :not_asked })
   claim not is_overdue_at(items, at, patience)
-  claim identical(evidence_in(items, side, patience), evidence_in(never_sent, side, patience))
+  claim identical(
+    not_withdrawn(evidence_in(items, side, patience)),
+    not_withdrawn(evidence_in(never_sent, side, patience)),
+  )
+
+  prove every other in 0..items.size {
+    other == at
+      or identical(
+        observation_at(items, other, side, patience),
+        observation_at(never_sent, other, side, patience),
+      )
+  }
+
+  prove every count in 0..=items.size {
+    identical(
+      not_withdrawn(oldest_evidence_in(items, count, side, patience)),
+      not_withdrawn(oldest_evidence_in(never_sent, count, side, patience)),
+    )
+  }
+}
+
+pub spec fn not_withdrawn(observations: [Observation]) -> [Observation] {
+  observations.filter(seen => seen.finding is not :withdrawn)
 }
 
 // Whether this item is still waited for, though `patience` more have come after it.

@@ -19,7 +19,7 @@ pub fn Ticket.score(self) -> F64? { @score_bits.map(bits => F64.from_bits(bits))
 
 pub type Chance = Share where it > 0
 
-// A withdrawn ticket's item counts as one that wasn't asked about, but it can still be answered.
+// A withdrawn ticket is no longer waited for, but it can still be answered.
 pub type Review = not_asked | waiting | withdrawn | answered(Verdict)
 
 // The chance is the one that the item had of being sent to a reviewer, when it was submitted.

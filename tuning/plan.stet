@@ -2,7 +2,9 @@
 
 part proofs/plan
 
-import ./candidates { Candidate, candidates_for, crosses_no_bad_range, in_order, tally_within }
+import ./candidates {
+  Candidate, candidates_for, crosses_no_bad_range, in_order, tally_ignores_withdrawn, tally_within,
+}
 import ./choice {
   Limits, Option, Options, Pair, best_pair, handed_back, is_in_order, is_narrowest, is_no_better,
   starts_closed, stretched_pair,
@@ -11,6 +13,7 @@ import ./cutoffs { Cutoffs, Score, Verdict, are_apart, covers, widens }
 import ./drift { DriftCheck, has_grounds, is_checked }
 import ./evidence {
   count_missing, evidence_in, is_overdue_at, observe, tickets_between, verdicts_between,
+  withdrawn_is_never_sent,
 }
 import ./history { Chance, Item }
 import ./tally { Tally }
@@ -116,6 +119,25 @@ spec fn errors_at(side: Verdict, cutoff: Score?, items: [Item], policy: Policy) 
 
 spec fn tally_at(side: Verdict, cutoff: Score?, items: [Item], policy: Policy) -> Tally {
   tally_within(side, cutoff, in_order(side, evidence_in(items, side, policy.patience)))
+}
+
+// A region's rate and bound are what they would be if a withdrawn ticket's item had never been
+// sent.
+pub proof fn withdrawn_is_no_evidence(
+  side: Verdict,
+  cutoff: Score?,
+  items: [Item],
+  at: Int,
+  policy: Policy,
+) {
+  require 0 <= at < items.size, items[at].review is :withdrawn
+
+  spec never_sent = items.with_item_at(at, Item { ..items[at], review: :not_asked })
+  claim identical(tally_at(side, cutoff, items, policy), tally_at(side, cutoff, never_sent, policy))
+
+  withdrawn_is_never_sent(items, at, side, policy.patience)
+  tally_ignores_withdrawn(side, cutoff, evidence_in(items, side, policy.patience))
+  tally_ignores_withdrawn(side, cutoff, evidence_in(never_sent, side, policy.patience))
 }
 
 // The mean chance of a ticket among the latest items, in millionths and rounded up.

@@ -22,6 +22,17 @@ proof fn tally_of_first(side: Verdict, cutoff: Score?, ordered: [Observation], c
   filter_none(ordered[count..], seen => covers(side, cutoff, seen.score))
 }
 
+proof fn withdrawn_add_nothing(side: Verdict, cutoff: Score?, observations: [Observation]) {
+  claim identical(
+    tally_within(side, cutoff, observations),
+    tally_within(side, cutoff, not_withdrawn(observations)),
+  )
+
+  if observations.size > 0 {
+    withdrawn_add_nothing(side, cutoff, observations[..observations.size - 1])
+  }
+}
+
 proof fn count_between(
   side: Verdict,
   from: Score?,
