@@ -1,6 +1,6 @@
 // Tries to widen a region into scores that the verdicts don't back.
 import random
-import tuner { Cutoffs, Policy, Ticket, Tuner, Verdict }
+import tuner { Cutoffs, Policy, Share, Ticket, Tuner, Verdict }
 
 // Every item gets a ticket, so any seed will do.
 const usual = Policy {
@@ -150,4 +150,70 @@ test "withdrawn tickets aren't errors, so they don't make a range bad" {
   moderator.feed(100, 0.7, :accept)
   report = moderator.retune()
   expect report.cutoffs.accept_from == 0.7 and report.accept_errors.rate == 0
+}
+
+// Submits items until this many have tickets, and gives each of those this verdict.
+fn Tuner.feed_tickets(edit self, count: Size, score: F64, verdict: Verdict) {
+  var sent = 0
+  while sent < count { sent += @feed(1, score, verdict).size }
+}
+
+test "a region doesn't widen back into a score that its audits show to be mostly wrong" {
+  set_time_limit(120s)
+  (accepted, cutoff) = each((60, 0.9), (539, 0.9), (540, 0.5))
+  var moderator = Tuner.new(Policy { ..readme_policy, priority: :error_targets }, each(1, 2, 3))
+  moderator.feed(20_000, 0.9, :accept)
+  moderator.feed(accepted, 0.5, :accept)
+  expect moderator.retune().cutoffs.accept_from == 0.5
+
+  // These stand for 540 items.
+  moderator.feed_tickets(27, 0.5, :reject)
+  expect moderator.retune().cutoffs.accept_from == 0.9
+  moderator.feed(70_000, 0.9, :accept)
+  expect moderator.retune().cutoffs.accept_from == cutoff
+}
+
+// Whether acceptance opens at 0.5, with no target in the way. Each row is a number of tickets at
+// that score, the chance that they were sent with, and their verdict.
+fn opens_on(rows: [(Size, Share, Verdict)], min_verdicts: Size = 1) -> Bool {
+  // With both regions closed and capacity first, the chance of review is the capacity.
+  closed = Policy {
+    ..usual,
+    accept_error_target: 0,
+    reject_error_target: 0,
+    priority: :capacity,
+    audit_share: 0.01,
+  }
+
+  var moderator = Tuner.new(closed, 1)
+  for (count, chance, verdict) in rows {
+    _ = moderator.set_policy(Policy { ..closed, capacity: chance })
+    moderator.feed_tickets(count, 0.5, verdict)
+  }
+
+  open = Policy { ..usual, accept_error_target: 1, reject_error_target: 0, min_verdicts }
+  moderator.set_policy(open).cutoffs.accept_from == 0.5
+}
+
+test "exactly half of the weight is enough, though the weights aren't whole numbers" {
+  (wrong, chance): (Size, Share) = each((7, 0.07), (3, 0.03), (11, 0.11), (29, 0.29))
+  expect opens_on([(wrong, chance, :reject), (100, 1, :accept)])
+  expect not opens_on([(wrong, chance, :reject), (99, 1, :accept)])
+  expect opens_on([(100, chance, :accept), (100, chance, :reject)])
+}
+
+test "a hair under half of the weight isn't enough" {
+  // These differ by under two parts in 10^18, which is too little for a float to tell.
+  lighter: List<(Size, Share)> = [(3, 0.999998), (1, 1)]
+  heavier: List<(Size, Share)> = [(1, 0.999997), (3, 0.999999)]
+  (agreeing, disagreeing, opens) = each((lighter, heavier, false), (heavier, lighter, true))
+  rows = agreeing.map(((count, chance)) => (count, chance, Verdict.accept))
+    + disagreeing.map(((count, chance)) => (count, chance, Verdict.reject))
+  expect opens_on(rows) == opens
+}
+
+test "heavy verdicts don't make up for being too few" {
+  expect opens_on([(5, 0.05, :accept), (5, 1, :reject)], min_verdicts: 5)
+  expect not opens_on([(5, 0.05, :accept), (6, 1, :reject)], min_verdicts: 5)
+  expect not opens_on([(4, 0.05, :accept)], min_verdicts: 5)
 }
