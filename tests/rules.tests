@@ -1,5 +1,6 @@
 // Runs generated steps on a tuner, keeps a plain log of what happened, and checks the rules in
 // NOTES.md against that log. It uses only what a caller can see.
+import big { Integer }
 import random
 import tuner {
   Confidence, Conflict, Cutoffs, Decision, DriftCheck, Errors, Policy, Priority, Report, Score,
@@ -10,7 +11,7 @@ const scores: List<F64> = [-F64.infinity(), -1.0, -0.0, 0.0, 0.25, 0.5, 3.0, F64
 
 data Logged {
   score: F64,
-  chance: F64,
+  chance: Share,
   ticket: Ticket?,
   verdict: Verdict? = none,
   is_withdrawn: Bool = false,
@@ -57,6 +58,28 @@ fn any_policy(edit rng: random.Rng) -> Policy {
 
 fn float_of(share: Share) -> F64 { F64(share.units) / 1e6 }
 
+// Returns the weight of some of these items and the weight of them all, over a common denominator.
+fn exact_weights(some_of: [Logged], all: [Logged]) -> (Integer, Integer) {
+  var some_weight = Integer.from_int(0), all_weight = Integer.from_int(0)
+  var denominator = Integer.from_int(1)
+  for units in Set.of(all.map(item => item.chance.units)) {
+    some_weight = some_weight.mul_int(units)
+      .add(denominator.mul_int(some_of.count(item => item.chance.units == units)))
+    all_weight = all_weight.mul_int(units)
+      .add(denominator.mul_int(all.count(item => item.chance.units == units)))
+    denominator = denominator.mul_int(units)
+  }
+
+  (some_weight, all_weight)
+}
+
+// Whether the agreeing verdicts are at least half of the tickets, by number and by weight.
+fn is_half(agreeing: [Logged], tickets: [Logged]) -> Bool {
+  if 2 * agreeing.size < tickets.size { return false }
+  (agreeing_weight, total) = exact_weights(agreeing, tickets)
+  agreeing_weight.mul_int(2).compare(total) >= 0
+}
+
 fn holds(cutoffs: Cutoffs, side: Verdict, score: F64) -> Bool {
   match side {
     :accept => cutoffs.accept_from is some(lowest) and score >= lowest
@@ -83,7 +106,7 @@ fn Run.submit(edit self, score: F64) {
   }
 
   expect (ticket_of(decision) is not none) == (@draws.below(1_000_000) < chance.units)
-  @log.push(Logged { score, chance: float_of(chance), ticket: ticket_of(decision) })
+  @log.push(Logged { score, chance, ticket: ticket_of(decision) })
   @forget()
 }
 
@@ -120,9 +143,9 @@ fn Run.error_rate(self, side: Verdict, cutoffs: Cutoffs) -> F64? {
   for at, item in @log {
     if item.is_sent() and item.verdict is none and not @is_overdue(at) { is_held = true }
     if not holds(cutoffs, side, item.score) { continue }
-    if item.verdict == side and not is_held { right += 1.0 / item.chance }
+    if item.verdict == side and not is_held { right += 1.0 / float_of(item.chance) }
     if @is_overdue(at) or (item.verdict is some(given) and given != side) {
-      wrong += 1.0 / item.chance
+      wrong += 1.0 / float_of(item.chance)
     }
   }
 
@@ -154,7 +177,7 @@ fn Run.check_region(
         and holds(@tuner.cutoffs, side, item.score)
         and reaches(side, item.score, inner)
     )
-    expect 2 * tickets.count(item => item.verdict == side) >= tickets.size
+    expect is_half(tickets.filter(item => item.verdict == side), tickets)
   }
 
   if @error_rate(side, @tuner.cutoffs) is some(rate) {
@@ -199,8 +222,13 @@ fn Run.modeled_on(self, tickets: [(Logged, Counted)], side: Verdict, cutoff: Sco
   var right = 0.0, wrong = 0.0, lowest_chance = float_of(@tuner.policy.audit_share)
   for (item, counted) in tickets {
     if not reaches(side, cutoff, item.score) or counted is :not_yet { continue }
-    if counted is :right { right += 1.0 / item.chance } else { wrong += 1.0 / item.chance }
-    lowest_chance = min(lowest_chance, item.chance)
+    if counted is :right {
+      right += 1.0 / float_of(item.chance)
+    } else {
+      wrong += 1.0 / float_of(item.chance)
+    }
+
+    lowest_chance = min(lowest_chance, float_of(item.chance))
   }
 
   z = match @tuner.policy.confidence {
@@ -244,7 +272,8 @@ fn Run.choices(self, side: Verdict, before: Score?) -> List<Modeled> {
     is_step = step.count(((_, how)) => how is :right) >= @tuner.policy.min_verdicts
       and scores.all(inner => {
         outer = step.filter(((item, _)) => reaches(side, item.score, inner))
-        2 * outer.count(((_, how)) => how is :right) >= outer.size
+        agreeing = outer.filter(((_, how)) => how is :right)
+        is_half(agreeing.map(((item, _)) => item), outer.map(((item, _)) => item))
       })
       and not crosses_bad_range(side, before, score, counted)
 
@@ -416,9 +445,9 @@ fn Run.check_drift(self, side: Verdict, before: Cutoffs, reported: DriftCheck?) 
 
   var total = 0.0, wrong = 0.0, lowest_chance = float_of(policy.audit_share)
   for item in tickets {
-    total += 1.0 / item.chance
-    if item.verdict is some(given) and given != side { wrong += 1.0 / item.chance }
-    lowest_chance = min(lowest_chance, item.chance)
+    total += 1.0 / float_of(item.chance)
+    if item.verdict is some(given) and given != side { wrong += 1.0 / float_of(item.chance) }
+    lowest_chance = min(lowest_chance, float_of(item.chance))
   }
 
   expect (check.disagreed is none) == tickets.is_empty()

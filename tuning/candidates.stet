@@ -4,7 +4,7 @@ part proofs/candidates, proofs/sorting
 
 import ./cutoffs { Score, Verdict, covers, widens }
 import ./evidence {
-  Observation, error_lead_between, not_withdrawn, observed_between, right_between,
+  Observation, error_lead_between, not_withdrawn, observed_between, right_between, weighted_shortfall_between,
 }
 import ./policy { Count }
 import ./tally { Tally, tallied }
@@ -213,7 +213,7 @@ pub proof fn tally_ignores_withdrawn(side: Verdict, cutoff: Score?, observations
 }
 
 // The scores that a step adds have enough agreeing verdicts. From any of them to its end, those are
-// at least half of the tickets. It crosses no bad range on the way.
+// at least half of the tickets, by number and by weight. It crosses no bad range on the way.
 pub spec fn is_backed_step(
   side: Verdict,
   from: Score?,
@@ -225,11 +225,24 @@ pub spec fn is_backed_step(
 
   right_between(side, from, to, observations) >= min_verdicts
     and crosses_no_bad_range(side, from, to, observations)
+    and is_half_right_by_weight(side, from, to, observations)
     and every inner: Score? {
       widens(side, inner, from)
         or 2 * right_between(side, inner, to, observations)
           >= observed_between(side, inner, to, observations)
     }
+}
+
+// From any added score out to the new cutoff, agreeing verdicts have at least half of the weight.
+pub spec fn is_half_right_by_weight(
+  side: Verdict,
+  from: Score?,
+  to: Score?,
+  observations: [Observation],
+) -> Bool {
+  every inner: Score? {
+    widens(side, inner, from) or weighted_shortfall_between(side, inner, to, observations) <= 0
+  }
 }
 
 // In no range of the added scores do the errors outnumber the agreeing verdicts by 30 or more.

@@ -2,6 +2,7 @@
 
 import ./cutoffs { Score, Verdict, covers }
 import ./history { Chance, Item, Review }
+import ./weights { exact_weight }
 
 // What one item says of an automatic decision. Only one that's `right` or `wrong` counts toward an
 // error rate. One that's `pending` or `withdrawn` is still a ticket that a widening has to answer
@@ -274,4 +275,24 @@ pub spec fn error_lead_between(
       and covers(side, to, seen.score)
       and not covers(side, from, seen.score)
   ) - right_between(side, from, to, observations)
+}
+
+// How far the weight of the tickets that weren't found right exceeds that of those that were.
+pub spec fn weighted_shortfall_between(
+  side: Verdict,
+  from: Score?,
+  to: Score?,
+  observations: [Observation],
+) -> Int {
+  observations.sum(
+    seen => if covers(side, to, seen.score) and not covers(side, from, seen.score) {
+      weight_against(seen)
+    } else {
+      0
+    }
+  )
+}
+
+pub spec fn weight_against(seen: Observation) -> Int {
+  if seen.finding is :right { -exact_weight(seen.chance) } else { exact_weight(seen.chance) }
 }
