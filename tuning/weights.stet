@@ -1,7 +1,107 @@
 // Exact arithmetic on weights. A ticket's weight is one over its chance, which is seldom a whole
 // number or a float, so a rounded sum can't tell a tie from a near miss.
 
+import big { Integer }
 import ./history { Chance }
+
+// This many tickets that had this chance. A negative count takes their weight away.
+data Term { chance: Chance, count: Int }
+
+// An estimate counts a weight as this over its chance's units, rounded down.
+const estimate_scale = 1 << 62
+
+// A sum of weights whose sign is known exactly. The estimate is never off by more than the slack,
+// so the terms only have to be added up when the sum is very near to 0.
+pub type Balance { terms: List<Term>, estimate: i128, slack: Int }
+  claim is_near(@estimate, @slack, total_of(@terms))
+
+pub spec fn Balance.total(self) -> Int { total_of(@terms) }
+
+pub fn Balance.new() -> Balance {
+  claim result.total() == 0
+
+  Balance { terms: [], estimate: 0, slack: 0 }
+}
+
+pub fn Balance.add(edit self, chance: Chance, count: Int) {
+  claim @total() == (old self).total() + count * exact_weight(chance)
+
+  proof estimate_is_near(chance, count)
+  @terms.push(Term { chance, count })
+  @estimate += i128(count) * i128(estimate_scale / chance.units)
+  @slack += count.abs()
+}
+
+pub fn Balance.clear(edit self) {
+  claim @total() == 0
+
+  @terms.clear()
+  @estimate = 0
+  @slack = 0
+}
+
+pub fn Balance.is_positive(edit self) -> Bool {
+  claim result == (@total() > 0) and @total() == (old self).total()
+
+  if @estimate > @slack { return true }
+  if @estimate <= -@slack { return false }
+
+  // The merged terms are kept, so that a sum that stays near 0 isn't merged again from its start.
+  @terms = merged(@terms)
+  has_positive_total(@terms)
+}
+
+// Returns one term for each chance whose counts don't cancel out.
+fn merged(terms: [Term]) -> List<Term> {
+  claim total_of(result) == total_of(terms)
+
+  by_chance = terms.sorted_by(term => term.chance.units)
+  var kept = List<Term>()
+  for at, term in by_chance {
+    invariant total_of(kept) == total_of(by_chance[..at])
+
+    var count = term.count
+    if kept.last() is some(last) and last.chance == term.chance {
+      count += last.count
+      kept.pop()
+    }
+
+    if count != 0 { kept.push(Term { chance: term.chance, count }) }
+  }
+
+  kept
+}
+
+// Adds the terms up as one fraction.
+fn has_positive_total(terms: [Term]) -> Bool {
+  claim result == (total_of(terms) > 0)
+
+  var numerator = Integer.from_int(0), denominator = Integer.from_int(1)
+  for at, term in terms {
+    invariant denominator.value() > 0
+    invariant numerator.value() * common_multiple() == total_of(terms[..at]) * denominator.value()
+
+    numerator = numerator.mul_int(term.chance.units).add(denominator.mul_int(term.count))
+    denominator = denominator.mul_int(term.chance.units)
+  }
+
+  numerator.sign() > 0
+}
+
+spec fn total_of(terms: [Term]) -> Int { terms.sum(term => term.count * exact_weight(term.chance)) }
+
+spec fn is_near(estimate: Int, slack: Int, total: Int) -> Bool {
+  (estimate - slack) * common_multiple()
+    <= total * estimate_scale
+    <= (estimate + slack) * common_multiple()
+}
+
+proof fn estimate_is_near(chance: Chance, count: Int) {
+  claim is_near(count * (estimate_scale / chance.units), count.abs(), count * exact_weight(chance))
+
+  each_one = estimate_scale / chance.units
+  prove is_near(each_one, 1, exact_weight(chance))
+}
 
 // A ticket's weight, in a unit so small that every weight is a whole number of them.
 pub spec fn exact_weight(chance: Chance) -> Int {
