@@ -19,6 +19,7 @@ None.
 13. A withdrawn ticket is never overdue, and never counts as an error.
 14. Withdrawing never removes or changes a verdict, and never changes another item.
 15. Whatever the priority, a region never widens across a range of the added scores in which its errors outnumber its agreeing verdicts by 30 or more.
+16. Whatever the priority, a region widens only if, from any added score out to its new cutoff, agreeing verdicts are at least half of the tickets, both by number and by weight.
 
 ## Other rules that a user would notice
 - The rules on widening apply even if a region's target has room. So a conflict can be reported, or items deferred, where the targets alone would allow an automatic decision.
@@ -31,7 +32,7 @@ None.
 - The cutoffs move only in `retune`, `set_policy` and `start_over`, and not as each verdict is recorded or ticket withdrawn.
 - Infinite scores are allowed, and 0.0 and -0.0 are the same score.
 - An automatic region has no outer end, so it also takes scores that are more extreme than any seen so far.
-- In a step of widening, an agreeing verdict that doesn't count yet is treated like an unanswered ticket. Tickets are counted there without their weights.
+- In a step of widening, an agreeing verdict that doesn't count yet is treated like an unanswered ticket.
 - If both regions could take the same scores, the cutoffs that get the most decisions right are chosen, among those that fit the capacity.
 - With capacity first, both targets are stretched by the same factor, and then each is pulled back as far as the capacity allows, acceptance first. Scores are handed back after that.
 - The order of handing back goes by error rates as a report gives them, rounded up to a millionth. A rate of none counts as 0.

@@ -4,10 +4,12 @@ part proofs/candidates, proofs/sorting
 
 import ./cutoffs { Score, Verdict, covers, widens }
 import ./evidence {
-  Observation, error_lead_between, not_withdrawn, observed_between, right_between, weighted_shortfall_between,
+  Observation, error_lead_between, not_withdrawn, observed_between, right_between, weight_against,
+  weighted_shortfall_between,
 }
 import ./policy { Count }
 import ./tally { Tally, tallied }
+import ./weights { Balance }
 
 // The tally is of all the observations that the region would hold.
 pub data Candidate { cutoff: Score?, tally: Tally }
@@ -80,8 +82,9 @@ pub fn candidates_for(
 
 // A region widens in steps. Each needs enough agreeing verdicts among its own scores, so that a
 // long record further in can't carry the region into scores that nobody has looked at. For the same
-// reason, they have to be at least half of the tickets, counting from any of its scores to its end.
-// The steps stop short of the first bad range, however many verdicts agree beyond it.
+// reason, they have to be at least half of the tickets, by number and by weight, counting from any
+// of its scores to its end. The steps stop short of the first bad range, however many verdicts
+// agree beyond it.
 //
 // The region holds the observations before `edge` now, and `inside` is their tally.
 fn widenings(
@@ -117,9 +120,10 @@ fn widenings(
 
   var steps = List<Candidate>(), tally = inside, agreeing = 0
 
-  // How many more agreeing verdicts it would take to match the other tickets. A surplus isn't
-  // carried past its own score, so it can't make up for tickets further out.
-  var shortfall = 0
+  // How many more agreeing verdicts it would take to match the other tickets, and how much more
+  // weight. A surplus isn't carried past its own score, so it can't make up for tickets further
+  // out.
+  var shortfall = 0, weighted_shortfall = Balance.new()
 
   // The most that errors outnumber agreeing verdicts, in a range that ends at the latest score.
   var error_lead = 0
@@ -129,6 +133,11 @@ fn widenings(
     invariant agreeing == ordered[start..at].count(passed => passed.finding is :right)
     invariant every from in edge..=at {
       not starts_tie(ordered, from) or shortfall_in(ordered[from..at]) <= shortfall
+    }
+
+    invariant every from in edge..=at {
+      not starts_tie(ordered, from)
+        or weighted_shortfall_in(ordered[from..at]) <= weighted_shortfall.total()
     }
 
     invariant every from in edge..=at {
@@ -145,14 +154,17 @@ fn widenings(
     seen = ordered[at]
     tally.add(seen)
     if seen.finding is :right { agreeing += 1 }
-    shortfall += if seen.finding is :right { -1 } else { 1 }
+    against = if seen.finding is :right { -1 } else { 1 }
+    shortfall += against
+    weighted_shortfall.add(seen.chance, against)
     error_lead += Int(seen.finding is :wrong) - Int(seen.finding is :right)
     if not ends_tie(ordered, at) { continue }
     if error_lead >= bad_range_lead { break }
     error_lead = max(error_lead, 0)
-    if shortfall > 0 { continue }
-    shortfall = 0
-    if agreeing >= min_verdicts {
+    shortfall = max(shortfall, 0)
+    if weighted_shortfall.is_positive() { continue }
+    weighted_shortfall.clear()
+    if shortfall == 0 and agreeing >= min_verdicts {
       proof tally_of_first(side, seen.score, ordered, at + 1)
       proof step_is_backed(side, current, seen.score, ordered, edge, at + 1, min_verdicts)
       proof step_is_backed(

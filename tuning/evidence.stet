@@ -284,13 +284,11 @@ pub spec fn weighted_shortfall_between(
   to: Score?,
   observations: [Observation],
 ) -> Int {
-  observations.sum(
-    seen => if covers(side, to, seen.score) and not covers(side, from, seen.score) {
-      weight_against(seen)
-    } else {
-      0
-    }
-  )
+  observations.sum(seen => if covers(side, to, seen.score) and not covers(side, from, seen.score) {
+    weight_against(seen)
+  } else {
+    0
+  })
 }
 
 pub spec fn weight_against(seen: Observation) -> Int {

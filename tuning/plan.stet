@@ -3,7 +3,8 @@
 part proofs/plan
 
 import ./candidates {
-  Candidate, candidates_for, crosses_no_bad_range, in_order, is_half_right_by_weight, tally_ignores_withdrawn, tally_within,
+  Candidate, candidates_for, crosses_no_bad_range, in_order, is_half_right_by_weight,
+  tally_ignores_withdrawn, tally_within,
 }
 import ./choice {
   Limits, Option, Options, Pair, best_pair, handed_back, is_in_order, is_narrowest, is_no_better,
@@ -269,8 +270,8 @@ pub spec fn is_backed_move(from: Cutoffs, to: Cutoffs, items: [Item], policy: Po
 
 // A region doesn't widen, unless reviewers gave its verdict to enough items among the added scores.
 // They also gave it to at least half of the tickets between the new cutoff and any of those scores,
-// by number and by weight, so the verdicts on safer scores can't make up for the ones at the region's new edge. Nor can
-// those at the new edge make up for a bad range on the way.
+// by number and by weight, so the verdicts on safer scores can't make up for the ones at the
+// region's new edge. Nor can those at the new edge make up for a bad range on the way.
 spec fn is_backed(side: Verdict, from: Score?, to: Score?, items: [Item], policy: Policy) -> Bool {
   if not widens(side, from, to) { return true }
   verdicts_between(side, from, to, items) >= policy.min_verdicts

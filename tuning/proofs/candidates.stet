@@ -47,6 +47,8 @@ proof fn count_between(
     == ordered[start..end].count(seen => seen.finding is :right)
   claim observed_between(side, from, to, ordered) == end - start
   claim error_lead_between(side, from, to, ordered) == error_lead_in(ordered[start..end])
+  claim weighted_shortfall_between(side, from, to, ordered)
+    == weighted_shortfall_in(ordered[start..end])
 }
 
 spec fn reached(current: Score?, steps: [Candidate]) -> Score? {
@@ -61,6 +63,10 @@ spec fn starts_tie(ordered: [Observation], at: Int) -> Bool {
 // How far the agreeing verdicts fall short of the other tickets.
 spec fn shortfall_in(observations: [Observation]) -> Int {
   observations.size - 2 * observations.count(seen => seen.finding is :right)
+}
+
+spec fn weighted_shortfall_in(observations: [Observation]) -> Int {
+  observations.sum(seen => weight_against(seen))
 }
 
 spec fn error_lead_in(observations: [Observation]) -> Int {
@@ -97,7 +103,8 @@ proof fn step_is_backed(
   require holds_first(side, from, ordered, start), holds_first(side, to, ordered, end), start <= end
   require ordered[start..end].count(seen => seen.finding is :right) >= min_verdicts
   require every at in start..end {
-    not starts_tie(ordered, at) or shortfall_in(ordered[at..end]) <= 0
+    not starts_tie(ordered, at)
+      or (shortfall_in(ordered[at..end]) <= 0 and weighted_shortfall_in(ordered[at..end]) <= 0)
   }
 
   require has_no_bad_range(ordered, start, end)
@@ -119,7 +126,8 @@ proof fn step_is_backed(
 
   prove every inner: Score? {
     widens(side, inner, from)
-      or 2 * right_between(side, inner, to, ordered) >= observed_between(side, inner, to, ordered)
+      or (2 * right_between(side, inner, to, ordered) >= observed_between(side, inner, to, ordered)
+        and weighted_shortfall_between(side, inner, to, ordered) <= 0)
   } by {
     at = held_by(side, inner, ordered)
     if at <= end { count_between(side, inner, to, ordered, at, end) }
