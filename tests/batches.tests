@@ -1,0 +1,158 @@
+// Submits more items between two retunes than `load_window` holds, in an order that could mislead.
+import bytes
+import codec
+import random
+import tuner { Conflict, Cutoffs, Policy, Report, Ticket, Tuner, Verdict }
+
+const usual = Policy {
+  accept_error_target: 0.1,
+  reject_error_target: 0.1,
+  capacity: 0.6,
+  priority: :error_targets,
+  audit_share: 0.5,
+  load_window: 100,
+  patience: 50,
+}
+
+// Submits some items, and has a reviewer give this verdict on each one that's sent, if there is a
+// verdict.
+fn Tuner.feed(edit self, count: Size, score: F64, verdict: Verdict?) {
+  for _ in 0..count {
+    :audit(_, ticket) | :review(ticket) = @submit(score) else continue
+    if verdict is some(given) { @record(ticket, given) }
+  }
+}
+
+fn load(saved: [u8]) -> Tuner {
+  bytes.try_decode<Tuner>(saved) else panic("it's a whole save")
+}
+
+// Has opened both regions, and has since been given 900 doubtful items and then 100 good ones.
+fn with_sorted_batch() -> Tuner {
+  var moderator = Tuner.new(usual, 1)
+  moderator.feed(1000, 0.9, :accept)
+  moderator.feed(1000, 0.1, :reject)
+  expect moderator.retune().cutoffs == Cutoffs.of(0.1, 0.9)
+  moderator.feed(900, 0.5, none)
+  moderator.feed(100, 0.9, :accept)
+  moderator
+}
+
+test "the forecast covers the whole batch until the next one, whenever the tuner is saved" {
+  var moderator = with_sorted_batch()
+  if each(false, true) { moderator = load(bytes.encode(moderator)) }
+  report = moderator.retune()
+  expect report.cutoffs == Cutoffs.of(0.1, 0.9) and report.load == 0.95
+  expect report.conflict == Conflict { needed: 0.95, available: 0.6 }
+
+  if each(false, true) { moderator = load(bytes.encode(moderator)) }
+  expect moderator.retune() == report
+
+  if each(false, true) { moderator = load(bytes.encode(moderator)) }
+  moderator.feed(50, 0.9, :accept)
+  later = moderator.retune()
+  expect later.load == 0.5 and later.conflict is none
+}
+
+test "with capacity first, the chance of review is what the whole batch can afford" {
+  var moderator = with_sorted_batch()
+  report = moderator.set_policy(Policy { ..usual, priority: :capacity })
+  expect report.cutoffs == Cutoffs.of(0.1, 0.9) and report.review_chance == 0.611111
+  expect report.load == 0.6 and report.conflict?.needed == 0.95
+  expect moderator.policy.load_window == 100
+}
+
+test "a policy change ends a batch" {
+  var moderator = with_sorted_batch()
+  _ = moderator.set_policy(usual)
+  moderator.feed(50, 0.9, :accept)
+  expect moderator.retune().load == 0.5
+}
+
+test "a batch goes on through a save, a refused policy and a refused score" {
+  var moderator = load(bytes.encode(with_sorted_batch()))
+  expect moderator.set_policy(Policy { ..usual, audit_share: 0 }) fails :no_audits
+  expect moderator.submit(F64.nan()) fails tuner.NanScore {}
+  moderator.feed(500, 0.9, :accept)
+  expect moderator.retune().load == 0.8
+}
+
+test "the forecast leaves out the part of a batch that has left the window" {
+  var moderator = with_sorted_batch()
+  moderator.feed(100, 0.9, :accept)
+  expect moderator.set_policy(Policy { ..usual, window: 500 }).load == 0.8
+  expect moderator.set_policy(usual).load == 0.8
+}
+
+// The version before batches saved this, from `with_sorted_batch`. Each x is an item at 0.9 that
+// was audited.
+fn old_save() -> List<u8> {
+  head =
+    "85a20d0312bf3468baaecb641f58e14c711e6500d81f89812878eda268701f267c873f52fee03e1fa8e45a9524"
+      + "3802101a40420f8baf16891874293b52ed77e388489491a55ac1aef987fe1aa08601c072261a20a107181ec02b"
+      + "9d18321aa086011ac02709e01aa0860118648278a885b7e2cdccccccccccec3fe29a9999999999b93f83f60936"
+      + "cb82fab9b80b035334ba42b650"
+  audits = "xx.....xx..x..x.x...xx.xxxxx....x.x.x.xx..x.x..xx."
+    + "x...x..x.x.xxx...x..xxx.xxx.xxx...xxx.x....xxxx..x"
+  hex = head
+    + "1a40420fe2cdccccccccccec3fc1dee8c00d76".repeat(1000)
+    + "1a40420fe29a9999999999b93fc1dee8c0f24f".repeat(1000)
+    + "1a40420fe2000000000000e03fc072e8".repeat(900)
+    + audits
+      .replace("x", "1a20a107e2cdccccccccccec3fc1dee8c00d76")
+      .replace(".", "1a20a107e2cdccccccccccec3fc0e788")
+    + "0019b80b"
+  codec.from_hex(hex) else panic("it's hex")
+}
+
+test "an earlier save loads, and its items are in no batch" {
+  var moderator = load(old_save()), continued = load(old_save())
+  report = moderator.retune()
+  expect report.cutoffs == Cutoffs.of(0.1, 0.9) and report.load == 0.5 and report.conflict is none
+
+  continued.feed(100, 0.5, none)
+  continued.feed(100, 0.9, :accept)
+  expect continued.retune().load == 0.75
+}
+
+// What reviewers were sent on one day, and the report from the evening before.
+data Day { sent: Int, forecast: Report }
+
+// Runs the README's example with each day's 10,000 items in ascending order. Returns days 11 to 30.
+fn sorted_days(priority: tuner.Priority, spread: F64) -> List<Day> {
+  policy = Policy { accept_error_target: 0.01, reject_error_target: 0.02, capacity: 0.25, priority }
+  var moderator = Tuner.new(policy, 1), world = random.new(1), forecast = moderator.retune()
+  var days = List<Day>()
+  for _ in 1..=30 {
+    items = List.filled_by(10_000, _ => {
+      (truth, mean) = if world.chance(0.6) { (Verdict.accept, 0.7) } else { (Verdict.reject, 0.3) }
+      (mean + spread * world.normal(), truth)
+    })
+
+    var queue = List<(Ticket, Verdict)>()
+    for (score, truth) in items.sorted_by(item => item.0) {
+      if moderator.submit(score) is :audit(_, ticket) | :review(ticket) {
+        queue.push((ticket, truth))
+      }
+    }
+
+    for (ticket, verdict) in queue { moderator.record(ticket, verdict) }
+    days.push(Day { sent: queue.size, forecast })
+    forecast = moderator.retune()
+  }
+
+  days.split_off(10)
+}
+
+test "with capacity first, sorted batches don't overrun the reviewers" {
+  set_time_limit(120s)
+  expect 48_000 <= sorted_days(:capacity, 0.2).sum(day => day.sent) <= 52_000
+}
+
+test "with the targets first, a sorted batch's load and conflict are reported" {
+  set_time_limit(120s)
+  for day in sorted_days(:error_targets, 0.15) {
+    expect (day.sent - day.forecast.load.units / 100).abs() <= 300
+    expect day.sent <= 2800 or day.forecast.conflict is not none
+  }
+}
