@@ -1,6 +1,7 @@
 // Rules about several calls. This file is only here for its proofs, and users can't import it.
 
-import ./tuner { Ticket, TicketError, Tuner, Verdict }
+import ./tuner { Policy, Report, Score, Ticket, TicketError, Tuner, Verdict }
+import ./tuning/plan
 
 // A reviewer's verdict on one score never counts for an item with another. The tuner that's given
 // the verdict can be in any state at all, so this covers one that was loaded from an older save.
@@ -26,4 +27,19 @@ pub fn withdraw_or_record(
   withdrawing.withdraw(ticket) catch error { errors.0 = error }
   recording.record(ticket, verdict) catch error { errors.1 = error }
   errors
+}
+
+// The forecast covers all of a batch that's still in the window, whatever came before it. It goes
+// on doing so in a second retune.
+pub fn submit_batch(edit tuner: Tuner, scores: [Score], retunes_twice: Bool) -> Report {
+  require scores.size > 0
+
+  spec covered = max((old tuner).policy.load_window, scores.size)
+  claim succeeds
+    and plan.describes(result, tuner.items(), Policy { ..tuner.policy, load_window: covered })
+
+  _ = tuner.retune()
+  for score in scores { _ = tuner.submit(score) }
+  if retunes_twice { _ = tuner.retune() }
+  tuner.retune()
 }

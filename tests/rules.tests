@@ -1,6 +1,7 @@
 // Runs generated steps on a tuner, keeps a plain log of what happened, and checks the rules in
 // NOTES.md against that log. It uses only what a caller can see.
 import big { Integer }
+import bytes
 import random
 import tuner {
   Confidence, Conflict, Cutoffs, Decision, DriftCheck, Errors, Policy, Priority, Report, Score,
@@ -15,6 +16,9 @@ data Logged {
   ticket: Ticket?,
   verdict: Verdict? = none,
   is_withdrawn: Bool = false,
+
+  // How many retunes came before it.
+  batch: Int,
 }
 
 // In the rates and bounds, an item whose ticket is withdrawn counts as one that was never sent.
@@ -25,6 +29,7 @@ fn Logged.is_sent(self) -> Bool { @ticket is not none and not @is_withdrawn }
 data Run {
   tuner: Tuner,
   log: List<Logged> = [],
+  retunes: Int = 0,
   review_chance: Share,
   draws: random.Rng,
   rng: random.Rng,
@@ -106,7 +111,7 @@ fn Run.submit(edit self, score: F64) {
   }
 
   expect (ticket_of(decision) is not none) == (@draws.below(1_000_000) < chance.units)
-  @log.push(Logged { score, chance, ticket: ticket_of(decision) })
+  @log.push(Logged { score, chance, ticket: ticket_of(decision), batch: @retunes })
   @forget()
 }
 
@@ -288,8 +293,15 @@ fn Run.choices(self, side: Verdict, before: Score?) -> List<Modeled> {
 // target, and at least 1.
 data Choice { cutoffs: Cutoffs, right: F64, load: Share, overshoot: F64 }
 
-fn Run.load_at(self, cutoffs: Cutoffs, review_chance: Share) -> Share {
+// Returns the latest `load_window` items, or all of the latest batch if that's more.
+fn Run.forecast_items(self) -> List<Logged> {
+  batch = @log.filter(item => item.batch == @log.last()?.batch)
   latest = @log.last_items(@tuner.policy.load_window)
+  if batch.size > latest.size { batch } else { copy latest }
+}
+
+fn Run.load_at(self, cutoffs: Cutoffs, review_chance: Share) -> Share {
+  latest = @forecast_items()
   if latest.is_empty() { return review_chance }
   automatic = latest.count(item => is_automatic(cutoffs, item.score))
   sent =
@@ -401,6 +413,7 @@ fn Run.check_choice(self, before: Cutoffs, report: Report) {
 fn Run.check(edit self, before: Cutoffs, report: Report) {
   policy = @tuner.policy
   @review_chance = report.review_chance
+  @retunes += 1
   expect report.cutoffs == @tuner.cutoffs
   expect not scores.any(score => Verdict.all.all(side => holds(report.cutoffs, side, score)))
   expect report.overdue
@@ -411,7 +424,7 @@ fn Run.check(edit self, before: Cutoffs, report: Report) {
   @check_region(:accept, before, report.accept_errors, policy.accept_error_target, may_exceed)
   @check_region(:reject, before, report.reject_errors, policy.reject_error_target, may_exceed)
 
-  latest = @log.last_items(policy.load_window)
+  latest = @forecast_items()
   chances = latest.map(item => if is_automatic(report.cutoffs, item.score) {
     policy.audit_share
   } else {
@@ -489,7 +502,7 @@ fn Run.new(policy: Policy, seed: Int, take rng: random.Rng) -> Run {
 }
 
 // Some rounds' tickets are answered at once, and others late, twice or never. In some, tickets
-// are withdrawn too, whatever has come of them.
+// are withdrawn too, whatever has come of them. Some end with a save and a load.
 fn Run.work(edit self, fewer_than: Int) {
   diligence = one_of(edit @rng, [1.0, 1.0, 1.0, 0.9, 0.0])
   withdrawing = one_of(edit @rng, [0.0, 0.0, 0.2, 0.8])
@@ -499,6 +512,10 @@ fn Run.work(edit self, fewer_than: Int) {
     if @rng.chance(0.3) { @answer(@rng.below(@log.size)) }
     if @rng.chance(withdrawing) { @withdraw(@log.size - 1) }
     if @rng.chance(withdrawing) { @withdraw(@rng.below(@log.size)) }
+  }
+
+  if @rng.chance(0.2) {
+    @tuner = bytes.try_decode<Tuner>(bytes.encode(@tuner)) else panic("it was just saved")
   }
 }
 
