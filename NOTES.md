@@ -20,6 +20,7 @@ None.
 14. Withdrawing never removes or changes a verdict, and never changes another item.
 15. Whatever the priority, a region never widens across a range of the added scores in which its errors outnumber its agreeing verdicts by 30 or more.
 16. Whatever the priority, a region widens only if, from any added score out to its new cutoff, agreeing verdicts are at least half of the tickets, both by number and by weight.
+17. The forecast covers all of my latest batch that's still in the window.
 
 ## Other rules that a user would notice
 - The rules on widening apply even if a region's target has room. So a conflict can be reported, or items deferred, where the targets alone would allow an automatic decision.
@@ -47,5 +48,6 @@ None.
 - A withdrawn ticket counts against a widening until it's answered or leaves the window. A region doesn't narrow to a score whose tickets are all withdrawn.
 - A withdrawn ticket among the older items is left out of their bound. So withdrawing overdue ones can lower it enough for the recent verdicts to show drift.
 - The share of recent tickets that disagreed is rounded up to a millionth, as an error rate is.
+- A deferred item is part of its batch. A refused score isn't, and a refused policy doesn't end a batch.
 - A policy change checks for drift under the new policy. If its window is smaller, the items that no longer fit leave first, and aren't counted as stale.
 - The audit draws follow from the seed's low 64 bits, by a generator that isn't cryptographic.

@@ -39,7 +39,13 @@ pub fn submit_batch(edit tuner: Tuner, scores: [Score], retunes_twice: Bool) -> 
     and plan.describes(result, tuner.items(), Policy { ..tuner.policy, load_window: covered })
 
   _ = tuner.retune()
-  for score in scores { _ = tuner.submit(score) }
+  for at, score in scores {
+    invariant tuner.policy == (old tuner).policy and tuner.latest_batch().is_open == (at > 0)
+    invariant at == 0 or tuner.latest_batch().size == at
+
+    _ = tuner.submit(score)
+  }
+
   if retunes_twice { _ = tuner.retune() }
   tuner.retune()
 }

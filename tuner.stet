@@ -45,12 +45,19 @@ NanScore is Shown {
   fn text(self) -> Text { "the score is NaN" }
 }
 
+// The latest batch that isn't empty. It's open until the retune that ends it. Its size counts any
+// of its items that have left the window.
+internal data Batch { size: Size = 0, is_open: Bool = false }
+
 pub type Tuner {
   pub readonly policy: Policy,
   pub readonly cutoffs: Cutoffs,
   review_chance: Chance,
   history: History,
   rng: random.Rng,
+
+  // The items of an earlier version's save are in no batch.
+  batch: Batch = Batch {},
 }
   claim @policy.problem() is none
   claim @review_chance == 1 or @policy.priority is :capacity
@@ -60,6 +67,17 @@ pub Tuner is Bytes
 
 internal spec fn Tuner.items(self) -> [Item] { @history.items.items() }
 
+internal spec fn Tuner.latest_batch(self) -> Batch { @batch }
+
+// The policy that a report's loads follow. Its `load_window` covers the latest batch.
+spec fn Tuner.forecasting(self) -> Policy {
+  if @batch.size > @policy.load_window {
+    Policy { ..@policy, load_window: @batch.size }
+  } else {
+    @policy
+  }
+}
+
 // Both automatic regions start closed. The seed determines which items are audited.
 pub fn Tuner.new(policy: Policy, seed: i128) -> Tuner fails PolicyError {
   claim fails == (policy.problem() is not none)
@@ -68,6 +86,7 @@ pub fn Tuner.new(policy: Policy, seed: i128) -> Tuner fails PolicyError {
       and result.cutoffs == Cutoffs.closed()
       and result.history.submitted() == 0
       and result.history.first_scored() == 0
+      and result.batch == Batch {}
       and identical(result.rng, random.new(seed))
   }
 
@@ -93,7 +112,7 @@ pub fn Tuner.new(policy: Policy, seed: i128) -> Tuner fails PolicyError {
 pub fn Tuner.submit(edit self, score: F64) -> Decision fails NanScore {
   claim fails == score.is_nan()
   claim if fails { identical(self, old self) }
-  claim identical(self, Tuner { ..old self, history: @history, rng: @rng })
+  claim identical(self, Tuner { ..old self, history: @history, rng: @rng, batch: @batch })
   claim if succeeds {
     match result {
       :automatic(verdict) | :audit(verdict, _) => @cutoffs.region(score) == :automatic(verdict)
@@ -134,12 +153,19 @@ pub fn Tuner.submit(edit self, score: F64) -> Decision fails NanScore {
     ticket.number == (old @history).submitted() and ticket.score() == score
   }
 
+  // It joins the open batch, or starts one.
+  claim if succeeds {
+    @batch.is_open and @batch.size == if old @batch.is_open { old @batch.size + 1 } else { 1 }
+  }
+
   if score.is_nan() { fail NanScore {} }
   region = @cutoffs.region(score)
   chance: Chance = if region is :review { @review_chance } else { @policy.audit_share }
   is_sent = @rng.below(policies.whole) < chance.units
   ticket = @history.add(score, chance, is_sent)
   @history.keep_latest(@policy.window)
+  if not @batch.is_open { @batch = Batch { is_open: true } }
+  @batch.size += 1
   match region {
     :automatic(verdict) => if is_sent { :audit(verdict, ticket) } else { :automatic(verdict) }
     :review => if is_sent { :review(ticket) } else { :deferred }
@@ -210,11 +236,12 @@ pub fn Tuner.withdraw(edit self, ticket: Ticket) fails TicketError {
 // dropped first.
 pub fn Tuner.retune(edit self) -> Report {
   claim identical(@cutoffs, result.cutoffs) and @review_chance == result.review_chance
-  claim result.keeps_priority(@policy) and plan.describes(result, @history.items.items(), @policy)
-  claim plan.defers_least(result, @history.items.items(), @policy)
-  claim plan.hands_back_enough(result, old @cutoffs, @history.items, @policy)
+  claim result.keeps_priority(@policy)
+    and plan.describes(result, @history.items.items(), @forecasting())
+  claim plan.defers_least(result, @history.items.items(), @forecasting())
+  claim plan.hands_back_enough(result, old @cutoffs, @history.items, @forecasting())
   claim if result.conflict is some(conflict) {
-    plan.is_real(conflict, old @cutoffs, @history.items, @policy)
+    plan.is_real(conflict, old @cutoffs, @history.items, @forecasting())
   }
 
   claim plan.is_backed_move(old @cutoffs, @cutoffs, @history.items.items(), @policy)
@@ -228,6 +255,7 @@ pub fn Tuner.retune(edit self) -> Report {
   claim @history.submitted() == (old @history).submitted()
   claim @history.first_scored() == (old @history).first_scored()
   claim @policy == old @policy and identical(@rng, old @rng)
+  claim @batch == Batch { ..old @batch, is_open: false }
 
   accept_drift = drift.check(:accept, @cutoffs, @history.items, @policy)
   reject_drift = drift.check(:reject, @cutoffs, @history.items, @policy)
@@ -236,7 +264,10 @@ pub fn Tuner.retune(edit self) -> Report {
     @history.keep_latest(@policy.recent_window else panic("only a recent window shows drift"))
   }
 
-  report = plan.plan(@history.items, @cutoffs, @policy)
+  // A batch may be sorted by score, so its last items alone are no guide to the next one's load.
+  @batch.is_open = false
+  load_window = max(@policy.load_window, @batch.size)
+  report = plan.plan(@history.items, @cutoffs, Policy { ..@policy, load_window })
   @cutoffs = report.cutoffs
   @review_chance = report.review_chance
   Report { ..report, accept_drift, reject_drift, dropped: size_before - @history.items.size }
@@ -250,13 +281,13 @@ pub fn Tuner.set_policy(edit self, policy: Policy) -> Report fails PolicyError {
     identical(@cutoffs, result.cutoffs)
       and @review_chance == result.review_chance
       and result.keeps_priority(policy)
-      and plan.describes(result, @history.items.items(), policy)
-      and plan.defers_least(result, @history.items.items(), policy)
-      and plan.hands_back_enough(result, old @cutoffs, @history.items, policy)
+      and plan.describes(result, @history.items.items(), @forecasting())
+      and plan.defers_least(result, @history.items.items(), @forecasting())
+      and plan.hands_back_enough(result, old @cutoffs, @history.items, @forecasting())
   }
 
   claim if succeeds and result.conflict is some(conflict) {
-    plan.is_real(conflict, old @cutoffs, @history.items, policy)
+    plan.is_real(conflict, old @cutoffs, @history.items, @forecasting())
   }
 
   // A smaller window drops the oldest items, before any go as stale. The others, their tickets and
@@ -268,6 +299,7 @@ pub fn Tuner.set_policy(edit self, policy: Policy) -> Report fails PolicyError {
       and @history.submitted() == (old @history).submitted()
       and @history.first_scored() == (old @history).first_scored()
       and identical(@rng, old @rng)
+      and @batch == Batch { ..old @batch, is_open: false }
   }
 
   claim if succeeds {
@@ -287,7 +319,7 @@ pub fn Tuner.start_over(edit self) -> Report {
   claim @history.items.size == 0 and result.dropped == old @history.items.size
   claim @history.submitted() == (old @history).submitted()
   claim @history.first_scored() == (old @history).first_scored()
-  claim @policy == old @policy and identical(@rng, old @rng)
+  claim @policy == old @policy and identical(@rng, old @rng) and not @batch.is_open
 
   // The report is a new tuner's, whatever came before.
   claim @cutoffs == Cutoffs.closed() and result.cutoffs == Cutoffs.closed()

@@ -262,6 +262,10 @@ test "there's no conflict if a less accurate pair is on target and fits" {
 
 test "the load follows the latest scores, and not the whole window" {
   var tuner = with_doubtful_items(Policy { ..usual, capacity: 0.6, load_window: 100 })
+
+  // The first batch is the whole window.
+  expect tuner.retune().load == 0.52
+  tuner.feed(100, 0.1, :reject)
   expect tuner.retune().load == 0.2
   tuner.feed(75, 0.5, none)
   expect tuner.retune().conflict == Conflict { needed: 0.8, available: 0.6 }

@@ -42,7 +42,8 @@ pub data Policy {
   // How many of the latest items the error rates are measured on. Older ones are forgotten.
   window: Count = 100_000,
 
-  // How many of the window's latest items the reviewers' load is forecast from.
+  // How many of the window's latest items the reviewers' load is forecast from. If the latest batch
+  // has more, the forecast covers all of those. A batch is the items between two retunes.
   load_window: Count = 2_000,
 
   // A ticket is overdue once this many later items have been submitted.
