@@ -78,6 +78,15 @@ fn exact_weights(some_of: [Logged], all: [Logged]) -> (Integer, Integer) {
   (some_weight, all_weight)
 }
 
+// Returns the weighted share that some of these items are, rounded up, or none if there are no
+// items.
+fn share_of(some_of: [Logged], all: [Logged]) -> Share? {
+  (weight, total) = exact_weights(some_of, all)
+  division = try weight.mul_int(1_000_000).div_rem_floor(total)
+  units = division.quotient.to_int() else panic("a share is at most 1")
+  Share.units(units + division.remainder.sign())
+}
+
 // Whether the agreeing verdicts are at least half of the tickets, by number and by weight.
 fn is_half(agreeing: [Logged], tickets: [Logged]) -> Bool {
   if 2 * agreeing.size < tickets.size { return false }
@@ -143,18 +152,19 @@ fn Run.is_overdue(self, at: Int) -> Bool {
 }
 
 // Returns the weighted error rate of a region, as the README defines it.
-fn Run.error_rate(self, side: Verdict, cutoffs: Cutoffs) -> F64? {
-  var right = 0.0, wrong = 0.0, is_held = false
+fn Run.error_rate(self, side: Verdict, cutoffs: Cutoffs) -> Share? {
+  var counted = List<Logged>(), wrong = List<Logged>(), is_held = false
   for at, item in @log {
     if item.is_sent() and item.verdict is none and not @is_overdue(at) { is_held = true }
     if not holds(cutoffs, side, item.score) { continue }
-    if item.verdict == side and not is_held { right += 1.0 / float_of(item.chance) }
+    if item.verdict == side and not is_held { counted.push(item) }
     if @is_overdue(at) or (item.verdict is some(given) and given != side) {
-      wrong += 1.0 / float_of(item.chance)
+      counted.push(item)
+      wrong.push(item)
     }
   }
 
-  if right + wrong == 0.0 { none } else { wrong / (right + wrong) }
+  share_of(wrong, counted)
 }
 
 fn Run.check_region(
@@ -186,9 +196,7 @@ fn Run.check_region(
   }
 
   if @error_rate(side, @tuner.cutoffs) is some(rate) {
-    expect errors.rate is some(reported)
-      and (float_of(reported) - rate).abs() < 2e-6
-      and reported <= errors.bound
+    expect errors.rate == rate and rate <= errors.bound
   } else {
     expect errors.rate is none
       and errors.bound == if @tuner.cutoffs.cutoff(side) is none { 0 } else { 1 }
@@ -361,12 +369,11 @@ fn Run.handed_back(self, side: Verdict, before: Cutoffs, from: Cutoffs) -> Cutof
     else from
 }
 
-// Returns the side whose error rate is the larger multiple of its target. The tuner rounds a rate
-// up to a millionth, so either may go first if they're as near as that.
-fn Run.first_sides(self, cutoffs: Cutoffs) -> List<Verdict> {
-  lead = (@error_rate(:accept, cutoffs) else 0.0) * float_of(@tuner.policy.reject_error_target)
-    - (@error_rate(:reject, cutoffs) else 0.0) * float_of(@tuner.policy.accept_error_target)
-  if lead > 2e-6 { [:accept] } else if lead < -2e-6 { [:reject] } else { [:accept, :reject] }
+// Returns the side whose error rate is the larger multiple of its target, or acceptance on a tie.
+fn Run.first_side(self, cutoffs: Cutoffs) -> Verdict {
+  lead = (@error_rate(:accept, cutoffs) else 0).units * @tuner.policy.reject_error_target.units
+    - (@error_rate(:reject, cutoffs) else 0).units * @tuner.policy.accept_error_target.units
+  if lead >= 0 { :accept } else { :reject }
 }
 
 // Tries every pair of cutoffs, and expects that none would have been a better answer.
@@ -401,10 +408,11 @@ fn Run.check_choice(self, before: Cutoffs, report: Report) {
   expect pairs.all(pair => max(pair.load, capacity) >= chosen.load)
   rivals = pairs.filter(pair => pair.load <= max(chosen.load, capacity))
   stretched = rivals.filter(least => rivals.all(pair => pair.overshoot >= least.overshoot - 1e-6))
-  expect stretched.any(pair => @first_sides(pair.cutoffs).any(first => {
+  expect stretched.any(pair => {
+    first = @first_side(pair.cutoffs)
     second: Verdict = if first is :accept { :reject } else { :accept }
     @handed_back(second, before, @handed_back(first, before, pair.cutoffs)) == report.cutoffs
-  }))
+  })
 
   expect report.review_chance == 1
     or @load_at(report.cutoffs, Share.units(report.review_chance.units + 1)) > capacity
@@ -463,8 +471,8 @@ fn Run.check_drift(self, side: Verdict, before: Cutoffs, reported: DriftCheck?) 
     lowest_chance = min(lowest_chance, float_of(item.chance))
   }
 
-  expect (check.disagreed is none) == tickets.is_empty()
-  if check.disagreed is some(share) { expect -1e-9 < float_of(share) - wrong / total < 1.001e-6 }
+  disagreeing = tickets.filter(item => item.verdict is some(given) and given != side)
+  expect check.disagreed == share_of(disagreeing, tickets)
 
   (n, c, z) = (total * lowest_chance, wrong * lowest_chance - 0.5, 2.3264)
   floor = if c > 0.0 {

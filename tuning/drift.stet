@@ -6,6 +6,7 @@ import ./evidence { observe_oldest, oldest_evidence_in }
 import ./history { Chance, Item, latest }
 import ./policy { Policy, Share, whole }
 import ./tally { Tally, share_above, weight_of }
+import ./weights { exact_weight, is_share }
 
 // What an open region's recent tickets showed, at the cutoff that it had before the retune.
 pub data DriftCheck {
@@ -148,6 +149,7 @@ pub spec fn is_checked(
     and found.tickets == tickets_in(side, cutoff, recent_items)
     and found.unanswered == unanswered_in(side, cutoff, recent_items)
     and found.disagreed == weights.disagreed()
+    and is_share(found.disagreed, disagreeing_weight_in(side, cutoff, recent_items), ticket_weight_in(side, cutoff, recent_items))
     and found.floor == weights.floor(policy.audit_share)
     and found.has_drifted
       == (found.floor > policy.error_target(side)
@@ -167,6 +169,14 @@ spec fn tickets_in(side: Verdict, cutoff: Score, items: [Item]) -> Int {
 
 spec fn unanswered_in(side: Verdict, cutoff: Score, items: [Item]) -> Int {
   items.count(item => item.review is :waiting | :withdrawn and covers(side, cutoff, item.score))
+}
+
+spec fn ticket_weight_in(side: Verdict, cutoff: Score, items: [Item]) -> Int {
+  items.sum(item => if item.review is not :not_asked and covers(side, cutoff, item.score) { exact_weight(item.chance) } else { 0 })
+}
+
+spec fn disagreeing_weight_in(side: Verdict, cutoff: Score, items: [Item]) -> Int {
+  items.sum(item => if disagrees(side, item) and covers(side, cutoff, item.score) { exact_weight(item.chance) } else { 0 })
 }
 
 // Each ticket that the region holds counts once. An unanswered one counts as an agreeing one does.

@@ -2,7 +2,8 @@
 
 import ./cutoffs { Score, Verdict, covers }
 import ./history { Chance, Item, Review }
-import ./weights { exact_weight }
+import ./policy { Share }
+import ./weights { exact_weight, is_share }
 
 // What one item says of an automatic decision. Only one that's `right` or `wrong` counts toward an
 // error rate. One that's `pending` or `withdrawn` is still a ticket that a widening has to answer
@@ -214,6 +215,20 @@ pub proof fn withdrawn_is_never_sent(items: [Item], at: Int, side: Verdict, pati
 
 pub spec fn not_withdrawn(observations: [Observation]) -> [Observation] {
   observations.filter(seen => seen.finding is not :withdrawn)
+}
+
+// Whether this is the weighted share of a region's counted tickets that were found wrong.
+pub spec fn is_error_rate(rate: Share?, side: Verdict, cutoff: Score?, observations: [Observation]) -> Bool {
+  opaque
+
+  wrong = weight_found(:wrong, side, cutoff, observations)
+  is_share(rate, wrong, wrong + weight_found(:right, side, cutoff, observations))
+}
+
+pub spec fn weight_found(finding: Finding, side: Verdict, cutoff: Score?, observations: [Observation]) -> Int {
+  observations.sum(
+    seen => if seen.finding == finding and covers(side, cutoff, seen.score) { exact_weight(seen.chance) } else { 0 }
+  )
 }
 
 // Whether this item is still waited for, though `patience` more have come after it.

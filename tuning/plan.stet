@@ -13,7 +13,7 @@ import ./choice {
 import ./cutoffs { Cutoffs, Score, Verdict, are_apart, covers, widens }
 import ./drift { DriftCheck, has_grounds, is_checked }
 import ./evidence {
-  count_missing, evidence_in, is_overdue_at, observe, tickets_between, verdicts_between,
+  count_missing, evidence_in, is_error_rate, is_overdue_at, observe, tickets_between, verdicts_between,
   withdrawn_is_never_sent,
 }
 import ./history { Chance, Item }
@@ -96,10 +96,16 @@ pub spec fn describes(report: Report, items: [Item], policy: Policy) -> Bool {
   Report { cutoffs, accept_errors, reject_errors, review_chance, load, overdue, .. } = report
   identical(accept_errors, errors_at(:accept, cutoffs.accept_from, items, policy))
     and identical(reject_errors, errors_at(:reject, cutoffs.reject_up_to, items, policy))
+    and is_rate_at(accept_errors.rate, :accept, cutoffs.accept_from, items, policy)
+    and is_rate_at(reject_errors.rate, :reject, cutoffs.reject_up_to, items, policy)
     and load.units
       == load_at(cutoffs.reject_up_to, cutoffs.accept_from, review_chance, items, policy)
     and overdue == range_list(0, items.size).count(at => is_overdue_at(items, at, policy.patience))
     and report.withdrawn == items.count(item => item.review is :withdrawn)
+}
+
+spec fn is_rate_at(rate: Share?, side: Verdict, cutoff: Score?, items: [Item], policy: Policy) -> Bool {
+  is_error_rate(rate, side, cutoff, evidence_in(items, side, policy.patience))
 }
 
 // The formulas for the rate and the bound are the code's own, so only tests check those. A tuner's

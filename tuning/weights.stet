@@ -3,6 +3,7 @@
 
 import big { Integer }
 import ./history { Chance }
+import ./policy { Share }
 
 // This many tickets that had this chance. A negative count takes their weight away.
 data Term { chance: Chance, count: Int }
@@ -101,6 +102,12 @@ proof fn estimate_is_near(chance: Chance, count: Int) {
 
   each_one = estimate_scale / chance.units
   prove is_near(each_one, 1, exact_weight(chance))
+}
+
+// Whether this is the part's share of the total, rounded up to a millionth, or none if there's no total.
+pub spec fn is_share(share: Share?, part: Int, total: Int) -> Bool {
+  found = share else return total == 0
+  total > 0 and (found.units - 1) * total < part * 1_000_000 <= found.units * total
 }
 
 // A ticket's weight, in a unit so small that every weight is a whole number of them.
