@@ -47,7 +47,7 @@ None.
 - The recent items count toward making an older ticket overdue, in the bound on the older items alone. So an older ticket counts there just as it does in a report.
 - A withdrawn ticket counts against a widening until it's answered or leaves the window. A region doesn't narrow to a score whose tickets are all withdrawn.
 - A withdrawn ticket among the older items is left out of their bound. So withdrawing overdue ones can lower it enough for the recent verdicts to show drift.
-- The share of recent tickets that disagreed is rounded up to a millionth, as an error rate is.
+- The share of recent tickets that disagreed is rounded as an error rate is.
 - A deferred item is part of its batch. A refused score isn't, and a refused policy doesn't end a batch.
 - A policy change checks for drift under the new policy. If its window is smaller, the items that no longer fit leave first, and aren't counted as stale.
 - The audit draws follow from the seed's low 64 bits, by a generator that isn't cryptographic.

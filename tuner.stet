@@ -266,8 +266,17 @@ pub fn Tuner.retune(edit self) -> Report {
 
   // A batch may be sorted by score, so its last items alone are no guide to the next one's load.
   @batch.is_open = false
-  load_window = max(@policy.load_window, @batch.size)
-  report = plan.plan(@history.items, @cutoffs, Policy { ..@policy, load_window })
+  policy = Policy { ..@policy, load_window: max(@policy.load_window, @batch.size) }
+  report = plan.plan(@history.items, @cutoffs, policy)
+  prove if report.conflict is some(conflict) {
+    plan.is_real(conflict, @cutoffs, @history.items, policy)
+  }
+
+  prove identical(policy, @forecasting())
+  prove if report.conflict is some(conflict) {
+    plan.is_real(conflict, @cutoffs, @history.items, @forecasting())
+  }
+
   @cutoffs = report.cutoffs
   @review_chance = report.review_chance
   Report { ..report, accept_drift, reject_drift, dropped: size_before - @history.items.size }

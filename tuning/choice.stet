@@ -5,18 +5,15 @@ import ./policy { Share, whole }
 
 // A cutoff that a region could take, and how it would do. `covered` is how many of the latest items
 // it would decide.
-pub data Option {
-  cutoff: Score?,
-  error_rate: Share?,
-  error_bound: Share,
-  right_weight: F64,
-  covered: Size,
-}
+pub data Option { cutoff: Score?, error_bound: Share, right_weight: F64, covered: Size }
 
 // Each list is from narrowest to widest.
 pub data Options { accept: List<Option>, reject: List<Option> }
 
 pub data Pair { accept: Option, reject: Option }
+
+// A pair's error rates. Each is none if its region has no evidence.
+pub data Rates { accept: Share?, reject: Share? }
 
 // The highest error bound that each region may have, in the units of a Share.
 pub data Limits { accept: Size, reject: Size }
@@ -101,7 +98,13 @@ pub fn stretched_pair(options: Options, targets: Limits, needed: Size) -> Pair {
 // A wider region has more verdicts, so stretching by the bound can cover more than it has to. This
 // hands the spare scores back to the reviewers, from each region that's over its target. The one
 // whose error rate is the larger multiple of its target goes first.
-pub fn handed_back(options: Options, pair: Pair, targets: Limits, needed: Size) -> Pair {
+pub fn handed_back(
+  options: Options,
+  pair: Pair,
+  rates: Rates,
+  targets: Limits,
+  needed: Size,
+) -> Pair {
   proved require options.are_in_order() and pair.is_from(options)
 
   claim result.is_from(options) and result.has_none_to_spare(options, targets, needed)
@@ -111,7 +114,7 @@ pub fn handed_back(options: Options, pair: Pair, targets: Limits, needed: Size) 
   claim pair.accept.error_bound.units > targets.accept or identical(result.accept, pair.accept)
   claim pair.reject.error_bound.units > targets.reject or identical(result.reject, pair.reject)
 
-  if pair.accept.rate_units() * targets.reject >= pair.reject.rate_units() * targets.accept {
+  if (rates.accept else 0).units * targets.reject >= (rates.reject else 0).units * targets.accept {
     accept = narrowed(options.accept, pair.accept, targets.accept, needed - pair.reject.covered)
     reject = narrowed(options.reject, pair.reject, targets.reject, needed - accept.covered)
     Pair { accept, reject }
@@ -128,8 +131,6 @@ fn narrowed(side: [Option], chosen: Option, target: Size, needed: Int) -> Option
   if chosen.error_bound.units <= target or chosen.covered < needed { return chosen }
   side.first_where(option => option.covered >= needed) else panic("the chosen option covers them")
 }
-
-fn Option.rate_units(self) -> Int { @error_rate?.units else 0 }
 
 fn reaches(options: Options, limits: Limits, goal: Size) -> Bool {
   proved require options.start_closed()

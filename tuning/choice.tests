@@ -1,10 +1,10 @@
 // Each row is a cutoff, its error bound, how many decisions it gets right, and how many it covers.
 fn side_of(rows: [(Score, Share, F64, Size)]) -> List<Option> {
   var options: List<Option> = [
-    Option { cutoff: none, error_rate: none, error_bound: 0, right_weight: 0.0, covered: 0 },
+    Option { cutoff: none, error_bound: 0, right_weight: 0.0, covered: 0 },
   ]
   for (cutoff, error_bound, right_weight, covered) in rows {
-    options.push(Option { cutoff, error_rate: none, error_bound, right_weight, covered })
+    options.push(Option { cutoff, error_bound, right_weight, covered })
   }
 
   options
@@ -90,11 +90,9 @@ fn edges_handed_back(
   needed: Size,
   targets: Limits = one_percent,
 ) -> (Score?, Score?) {
-  var options = stretchable()
-  options.accept[3].error_rate = rates.0
-  options.reject[3].error_rate = rates.1
+  options = stretchable()
   widest = Pair { accept: options.accept[3], reject: options.reject[3] }
-  handed_back(options, widest, targets, needed).edges()
+  handed_back(options, widest, Rates { accept: rates.0, reject: rates.1 }, targets, needed).edges()
 }
 
 test "the first side hands back all that it can, and the other gets the room that's left" {

@@ -5,8 +5,8 @@ import ./cutoffs { Cutoffs, Score, Verdict, covers }
 import ./evidence { observe_oldest, oldest_evidence_in }
 import ./history { Chance, Item, latest }
 import ./policy { Policy, Share, whole }
-import ./tally { Tally, share_above, weight_of }
-import ./weights { exact_weight, is_share }
+import ./tally { Tally, weight_of }
+import ./weights { Ratio, exact_weight, is_share }
 
 // What an open region's recent tickets showed, at the cutoff that it had before the retune.
 pub data DriftCheck {
@@ -24,8 +24,14 @@ pub data DriftCheck {
   has_drifted: Bool,
 }
 
-// A region's recent tickets.
-data Recent { tickets: Size = 0, unanswered: Size = 0, weights: Weights = Weights {} }
+// A region's recent tickets. The share that disagreed is exact, and the floor is worked out in
+// floats.
+data Recent {
+  tickets: Size = 0,
+  unanswered: Size = 0,
+  disagreed: Ratio,
+  weights: Weights = Weights {},
+}
 
 // Unlike a Tally, this has every ticket in its total, and only a reviewer's verdict is an error, so
 // that slow reviewers don't look like drift.
@@ -49,7 +55,7 @@ pub fn check(side: Verdict, cutoffs: Cutoffs, items: Deque<Item>, policy: Policy
   DriftCheck {
     tickets: recent.tickets,
     unanswered: recent.unanswered,
-    disagreed: recent.weights.disagreed(),
+    disagreed: recent.disagreed.share(),
     floor,
     has_drifted: floor > policy.error_target(side)
       and floor > older_tally(side, cutoff, items, older, policy.patience)
@@ -62,7 +68,7 @@ fn recent_tickets(side: Verdict, cutoff: Score, items: Deque<Item>, older: Size)
 
   claim is_counted(result, side, cutoff, items.items()[older..])
 
-  var recent = Recent {}
+  var recent = Recent { disagreed: Ratio.new() }
   for at in older..items.size {
     invariant is_counted(recent, side, cutoff, items.items()[older..at])
 
@@ -70,10 +76,9 @@ fn recent_tickets(side: Verdict, cutoff: Score, items: Deque<Item>, older: Size)
     if item.review is :not_asked or not covers(side, cutoff, item.score) { continue }
     recent.tickets += 1
     if item.review is :waiting | :withdrawn { recent.unanswered += 1 }
-    recent.weights.add(
-      item.chance,
-      is_disagreeing: item.review is :answered(verdict) and verdict != side,
-    )
+    is_disagreeing = item.review is :answered(verdict) and verdict != side
+    recent.disagreed.add(item.chance, is_disagreeing)
+    recent.weights.add(item.chance, is_disagreeing)
   }
 
   recent
@@ -111,10 +116,6 @@ fn Weights.add(edit self, chance: Chance, is_disagreeing: Bool) {
   @heaviest = max(@heaviest, weight)
 }
 
-fn Weights.disagreed(self) -> Share? {
-  if @total == 0.0 { none } else { share_above(@disagreeing / @total) }
-}
-
 // This is the lower end of the interval that `Tally.error_bound` gives the upper end of.
 fn Weights.floor(self, audit_share: Chance) -> Share {
   claim if @disagreeing == 0.0 { result == 0 }
@@ -130,7 +131,7 @@ fn Weights.floor(self, audit_share: Chance) -> Share {
   Share.units((rate * F64(whole)).floor().to_int(0, whole) else panic("a rate is 0 to 1"))
 }
 
-// The README's rules on drift. The formulas for the share, the floor and the bound are the code's
+// The README's rules on drift. The formulas for the floor and the bound are the code's
 // own, so only tests check those.
 pub spec fn is_checked(
   checked: DriftCheck?,
@@ -148,8 +149,11 @@ pub spec fn is_checked(
   policy.audit_share > 0
     and found.tickets == tickets_in(side, cutoff, recent_items)
     and found.unanswered == unanswered_in(side, cutoff, recent_items)
-    and found.disagreed == weights.disagreed()
-    and is_share(found.disagreed, disagreeing_weight_in(side, cutoff, recent_items), ticket_weight_in(side, cutoff, recent_items))
+    and is_share(
+      found.disagreed,
+      disagreeing_weight_in(side, cutoff, recent_items),
+      ticket_weight_in(side, cutoff, recent_items),
+    )
     and found.floor == weights.floor(policy.audit_share)
     and found.has_drifted
       == (found.floor > policy.error_target(side)
@@ -160,6 +164,8 @@ pub spec fn is_checked(
 spec fn is_counted(recent: Recent, side: Verdict, cutoff: Score, items: [Item]) -> Bool {
   recent.tickets == tickets_in(side, cutoff, items)
     and recent.unanswered == unanswered_in(side, cutoff, items)
+    and recent.disagreed.wrong_weight() == disagreeing_weight_in(side, cutoff, items)
+    and recent.disagreed.total() == ticket_weight_in(side, cutoff, items)
     and identical(recent.weights, weights_in(side, cutoff, items))
 }
 
@@ -172,11 +178,19 @@ spec fn unanswered_in(side: Verdict, cutoff: Score, items: [Item]) -> Int {
 }
 
 spec fn ticket_weight_in(side: Verdict, cutoff: Score, items: [Item]) -> Int {
-  items.sum(item => if item.review is not :not_asked and covers(side, cutoff, item.score) { exact_weight(item.chance) } else { 0 })
+  items.sum(item => if item.review is not :not_asked and covers(side, cutoff, item.score) {
+    exact_weight(item.chance)
+  } else {
+    0
+  })
 }
 
 spec fn disagreeing_weight_in(side: Verdict, cutoff: Score, items: [Item]) -> Int {
-  items.sum(item => if disagrees(side, item) and covers(side, cutoff, item.score) { exact_weight(item.chance) } else { 0 })
+  items.sum(item => if disagrees(side, item) and covers(side, cutoff, item.score) {
+    exact_weight(item.chance)
+  } else {
+    0
+  })
 }
 
 // Each ticket that the region holds counts once. An unanswered one counts as an agreeing one does.

@@ -3,7 +3,7 @@
 import ./cutoffs { Score, Verdict, covers }
 import ./history { Chance, Item, Review }
 import ./policy { Share }
-import ./weights { exact_weight, is_share }
+import ./weights { Ratio, exact_weight, is_share }
 
 // What one item says of an automatic decision. Only one that's `right` or `wrong` counts toward an
 // error rate. One that's `pending` or `withdrawn` is still a ticket that a widening has to answer
@@ -100,6 +100,24 @@ pub fn observe_oldest(
   var observations = observe(items, side, patience)
   observations.truncate(tickets)
   observations
+}
+
+// Returns the best guess at a region's error rate, or none if there's no evidence.
+pub fn error_rate(side: Verdict, cutoff: Score?, observations: [Observation]) -> Share? {
+  claim is_error_rate(result, side, cutoff, observations)
+
+  var ratio = Ratio.new()
+  for at, seen in observations {
+    invariant ratio.wrong_weight() == weight_found(:wrong, side, cutoff, observations[..at])
+    invariant ratio.total()
+      == ratio.wrong_weight() + weight_found(:right, side, cutoff, observations[..at])
+
+    if seen.finding is :right | :wrong and covers(side, cutoff, seen.score) {
+      ratio.add(seen.chance, is_wrong: seen.finding is :wrong)
+    }
+  }
+
+  ratio.share()
 }
 
 // Both are counted in one pass, since a second would slow a retune by as much as a quarter.
@@ -213,22 +231,44 @@ pub proof fn withdrawn_is_never_sent(items: [Item], at: Int, side: Verdict, pati
   }
 }
 
+pub proof fn rate_ignores_withdrawn(
+  rate: Share?,
+  side: Verdict,
+  cutoff: Score?,
+  observations: [Observation],
+) {
+  claim is_error_rate(rate, side, cutoff, observations)
+    == is_error_rate(rate, side, cutoff, not_withdrawn(observations))
+}
+
 pub spec fn not_withdrawn(observations: [Observation]) -> [Observation] {
   observations.filter(seen => seen.finding is not :withdrawn)
 }
 
 // Whether this is the weighted share of a region's counted tickets that were found wrong.
-pub spec fn is_error_rate(rate: Share?, side: Verdict, cutoff: Score?, observations: [Observation]) -> Bool {
+pub spec fn is_error_rate(
+  rate: Share?,
+  side: Verdict,
+  cutoff: Score?,
+  observations: [Observation],
+) -> Bool {
   opaque
 
   wrong = weight_found(:wrong, side, cutoff, observations)
   is_share(rate, wrong, wrong + weight_found(:right, side, cutoff, observations))
 }
 
-pub spec fn weight_found(finding: Finding, side: Verdict, cutoff: Score?, observations: [Observation]) -> Int {
-  observations.sum(
-    seen => if seen.finding == finding and covers(side, cutoff, seen.score) { exact_weight(seen.chance) } else { 0 }
-  )
+spec fn weight_found(
+  finding: Finding,
+  side: Verdict,
+  cutoff: Score?,
+  observations: [Observation],
+) -> Int {
+  observations.sum(seen => if seen.finding == finding and covers(side, cutoff, seen.score) {
+    exact_weight(seen.chance)
+  } else {
+    0
+  })
 }
 
 // Whether this item is still waited for, though `patience` more have come after it.

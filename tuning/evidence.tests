@@ -26,3 +26,23 @@ test "a ticket is an error once it's overdue, and then holds nothing back" {
   expect findings([:waiting, good, good], 2) == [:wrong, :right, :right]
   expect findings([:waiting], 0) == [:wrong]
 }
+
+// Each run is a number of observations at a score of 0.5, with the same finding and chance.
+fn rate_of(runs: [(Size, Finding, Chance)]) -> Share? {
+  observations = runs.flat_map(((count, finding, chance)) => List.filled(count, Observation {
+    score: 0.5,
+    chance,
+    finding,
+  }))
+
+  error_rate(:accept, 0.5, observations)
+}
+
+test "in a rate, an audit stands for all the items that it was drawn from" {
+  expect rate_of([(60, :right, 1), (1, :wrong, 0.05)]) == 0.25
+  expect rate_of([(60, :right, 1)]) == 0 and rate_of([(1, :wrong, 0.07)]) == 1
+}
+
+test "without verdicts, there's no rate" {
+  expect rate_of([(1000, each(Finding.pending, :withdrawn, :unseen), 1)]) is none
+}

@@ -3,18 +3,18 @@
 part proofs/plan
 
 import ./candidates {
-  Candidate, candidates_for, crosses_no_bad_range, in_order, is_half_right_by_weight,
-  tally_ignores_withdrawn, tally_within,
+  Candidate, candidates_for, crosses_no_bad_range, in_order, is_backed_step,
+  is_half_right_by_weight, tally_ignores_withdrawn, tally_within,
 }
 import ./choice {
-  Limits, Option, Options, Pair, best_pair, handed_back, is_in_order, is_narrowest, is_no_better,
-  starts_closed, stretched_pair,
+  Limits, Option, Options, Pair, Rates, best_pair, handed_back, is_in_order, is_narrowest,
+  is_no_better, starts_closed, stretched_pair,
 }
 import ./cutoffs { Cutoffs, Score, Verdict, are_apart, covers, widens }
 import ./drift { DriftCheck, has_grounds, is_checked }
 import ./evidence {
-  count_missing, evidence_in, is_error_rate, is_overdue_at, observe, tickets_between, verdicts_between,
-  withdrawn_is_never_sent,
+  Observation, count_missing, error_rate, evidence_in, is_error_rate, is_overdue_at, observe,
+  rate_ignores_withdrawn, tickets_between, verdicts_between, withdrawn_is_never_sent,
 }
 import ./history { Chance, Item }
 import ./tally { Tally }
@@ -94,8 +94,8 @@ pub spec fn drops_stale(report: Report, before: [Item], after: [Item], policy: P
 // The numbers that `keeps_priority` compares are those of these items, under this policy.
 pub spec fn describes(report: Report, items: [Item], policy: Policy) -> Bool {
   Report { cutoffs, accept_errors, reject_errors, review_chance, load, overdue, .. } = report
-  identical(accept_errors, errors_at(:accept, cutoffs.accept_from, items, policy))
-    and identical(reject_errors, errors_at(:reject, cutoffs.reject_up_to, items, policy))
+  accept_errors.bound == bound_at(:accept, cutoffs.accept_from, items, policy)
+    and reject_errors.bound == bound_at(:reject, cutoffs.reject_up_to, items, policy)
     and is_rate_at(accept_errors.rate, :accept, cutoffs.accept_from, items, policy)
     and is_rate_at(reject_errors.rate, :reject, cutoffs.reject_up_to, items, policy)
     and load.units
@@ -104,24 +104,33 @@ pub spec fn describes(report: Report, items: [Item], policy: Policy) -> Bool {
     and report.withdrawn == items.count(item => item.review is :withdrawn)
 }
 
-spec fn is_rate_at(rate: Share?, side: Verdict, cutoff: Score?, items: [Item], policy: Policy) -> Bool {
+spec fn is_rate_at(
+  rate: Share?,
+  side: Verdict,
+  cutoff: Score?,
+  items: [Item],
+  policy: Policy,
+) -> Bool {
   is_error_rate(rate, side, cutoff, evidence_in(items, side, policy.patience))
 }
 
-// The formulas for the rate and the bound are the code's own, so only tests check those. A tuner's
-// audit share is never 0.
-spec fn errors_at(side: Verdict, cutoff: Score?, items: [Item], policy: Policy) -> Errors {
+spec fn bound_at(side: Verdict, cutoff: Score?, items: [Item], policy: Policy) -> Share {
+  bound_on(side, cutoff, evidence_in(items, side, policy.patience), policy)
+}
+
+// The formula for the bound is the code's own, so only tests check that. A tuner's audit share is
+// never 0.
+spec fn bound_on(
+  side: Verdict,
+  cutoff: Score?,
+  observations: [Observation],
+  policy: Policy,
+) -> Share {
   opaque
 
-  tally = tally_at(side, cutoff, items, policy)
-  Errors {
-    rate: tally.error_rate(),
-    bound: if cutoff is none or policy.audit_share == 0 {
-      0
-    } else {
-      tally.error_bound(policy.audit_share, policy.confidence)
-    },
-  }
+  if cutoff is none or policy.audit_share == 0 { return 0 }
+  tally_within(side, cutoff, in_order(side, observations))
+    .error_bound(policy.audit_share, policy.confidence)
 }
 
 spec fn tally_at(side: Verdict, cutoff: Score?, items: [Item], policy: Policy) -> Tally {
@@ -135,16 +144,23 @@ pub proof fn withdrawn_is_no_evidence(
   cutoff: Score?,
   items: [Item],
   at: Int,
+  rate: Share?,
   policy: Policy,
 ) {
   require 0 <= at < items.size, items[at].review is :withdrawn
 
   spec never_sent = items.with_item_at(at, Item { ..items[at], review: :not_asked })
   claim identical(tally_at(side, cutoff, items, policy), tally_at(side, cutoff, never_sent, policy))
+  claim is_rate_at(rate, side, cutoff, items, policy)
+    == is_rate_at(rate, side, cutoff, never_sent, policy)
 
   withdrawn_is_never_sent(items, at, side, policy.patience)
-  tally_ignores_withdrawn(side, cutoff, evidence_in(items, side, policy.patience))
-  tally_ignores_withdrawn(side, cutoff, evidence_in(never_sent, side, policy.patience))
+  with_it = evidence_in(items, side, policy.patience)
+  without_it = evidence_in(never_sent, side, policy.patience)
+  tally_ignores_withdrawn(side, cutoff, with_it)
+  tally_ignores_withdrawn(side, cutoff, without_it)
+  rate_ignores_withdrawn(rate, side, cutoff, with_it)
+  rate_ignores_withdrawn(rate, side, cutoff, without_it)
 }
 
 // The mean chance of a ticket among the latest items, in millionths and rounded up.
@@ -265,8 +281,8 @@ spec fn is_on_target(
   policy: Policy,
 ) -> Bool {
   are_apart(reject_up_to, accept_from)
-    and errors_at(:accept, accept_from, items, policy).bound <= policy.accept_error_target
-    and errors_at(:reject, reject_up_to, items, policy).bound <= policy.reject_error_target
+    and bound_at(:accept, accept_from, items, policy) <= policy.accept_error_target
+    and bound_at(:reject, reject_up_to, items, policy) <= policy.reject_error_target
 }
 
 pub spec fn is_backed_move(from: Cutoffs, to: Cutoffs, items: [Item], policy: Policy) -> Bool {
@@ -300,9 +316,11 @@ pub fn plan(items: Deque<Item>, current: Cutoffs, policy: Policy) -> Report {
   claim is_backed_move(current, result.cutoffs, items.items(), policy)
 
   latest = latest_scores(items, policy.load_window).sorted()
+  for_accept = observe(items, :accept, policy.patience)
+  for_reject = observe(items, :reject, policy.patience)
   options = Options {
-    accept: options_for(:accept, current.accept_from, items, latest, policy),
-    reject: options_for(:reject, current.reject_up_to, items, latest, policy),
+    accept: options_for(:accept, current.accept_from, for_accept, latest, policy),
+    reject: options_for(:reject, current.reject_up_to, for_reject, latest, policy),
   }
 
   targets = Limits {
@@ -319,7 +337,8 @@ pub fn plan(items: Deque<Item>, current: Cutoffs, policy: Policy) -> Report {
   must_cut_review = conflict is not none and policy.priority is :capacity
 
   pair = if must_cut_review {
-    handed_back(options, stretched_pair(options, targets, needed), targets, needed)
+    stretched = stretched_pair(options, targets, needed)
+    handed_back(options, stretched, rates_of(stretched, for_accept, for_reject), targets, needed)
   } else {
     on_target
   }
@@ -332,13 +351,14 @@ pub fn plan(items: Deque<Item>, current: Cutoffs, policy: Policy) -> Report {
     1
   }
 
+  rates = rates_of(pair, for_accept, for_reject)
   missing = count_missing(items, policy.patience)
   proof load_is_exact(cutoffs, review_chance, items.items(), latest, policy)
   proof narrower_is_over(options, pair, cutoffs, needed, items.items(), latest, policy)
   Report {
     cutoffs,
-    accept_errors: errors_of(pair.accept),
-    reject_errors: errors_of(pair.reject),
+    accept_errors: Errors { rate: rates.accept, bound: pair.accept.error_bound },
+    reject_errors: Errors { rate: rates.reject, bound: pair.reject.error_bound },
     review_chance,
     load: traffic.load(policy.audit_share, review_chance),
     conflict,
@@ -363,7 +383,7 @@ fn latest_scores(items: Deque<Item>, count: Size) -> List<Score> {
 fn options_for(
   side: Verdict,
   current: Score?,
-  items: Deque<Item>,
+  observations: [Observation],
   latest: [Score],
   policy: Policy,
 ) -> List<Option> {
@@ -372,18 +392,20 @@ fn options_for(
   claim starts_closed(result) and is_in_order(side, result)
   claim identical(
     result.map(option => option.cutoff),
-    candidates_in(side, current, items, policy).map(candidate => candidate.cutoff),
+    candidates_for(side, current, observations, policy.min_verdicts)
+      .map(candidate => candidate.cutoff),
   )
   claim every option in result {
     option.covered == latest.count(score => covers(side, option.cutoff, score))
   }
 
   claim every option in result {
-    is_backed(side, current, option.cutoff, items.items(), policy)
+    not widens(side, current, option.cutoff)
+      or is_backed_step(side, current, option.cutoff, observations, policy.min_verdicts)
   }
 
   claim every option in result {
-    identical(errors_of(option), errors_at(side, option.cutoff, items.items(), policy))
+    option.error_bound == bound_on(side, option.cutoff, observations, policy)
   }
 
   prove every narrow: Score? {
@@ -395,9 +417,8 @@ fn options_for(
     }
   }
 
-  candidates_in(side, current, items, policy).map(candidate => Option {
+  candidates_for(side, current, observations, policy.min_verdicts).map(candidate => Option {
     cutoff: candidate.cutoff,
-    error_rate: candidate.tally.error_rate(),
 
     // A closed region makes no decisions, so it makes no errors.
     error_bound: if candidate.cutoff is none {
@@ -410,6 +431,7 @@ fn options_for(
   })
 }
 
+// Only the claims use this.
 fn candidates_in(
   side: Verdict,
   current: Score?,
@@ -434,6 +456,9 @@ fn cutoffs_of(pair: Pair) -> Cutoffs {
   Cutoffs.of(pair.reject.cutoff, pair.accept.cutoff) else panic("a pair never overlaps")
 }
 
-fn errors_of(option: Option) -> Errors {
-  Errors { rate: option.error_rate, bound: option.error_bound }
+fn rates_of(pair: Pair, for_accept: [Observation], for_reject: [Observation]) -> Rates {
+  Rates {
+    accept: error_rate(:accept, pair.accept.cutoff, for_accept),
+    reject: error_rate(:reject, pair.reject.cutoff, for_reject),
+  }
 }

@@ -1,4 +1,4 @@
-// Estimates a region's error rate from a sample whose items had unequal chances of being seen.
+// Bounds a region's error rate from a sample whose items had unequal chances of being seen.
 
 import ./evidence { Observation }
 import ./history { Chance }
@@ -55,12 +55,6 @@ pub proof fn no_credit_without_verdicts(observations: [Observation]) {
   claim tallied(observations).right_weight == 0.0
 }
 
-// Returns the best guess at the error rate, or none if there's no evidence.
-pub fn Tally.error_rate(self) -> Share? {
-  total = @right_weight + @wrong_weight
-  if total == 0.0 { none } else { share_above(@wrong_weight / total) }
-}
-
 // Returns a rate that the true one is unlikely to exceed. With no evidence, it's 1.
 pub fn Tally.error_bound(self, audit_share: Chance, confidence: Confidence) -> Share {
   claim if identical(self, Tally {}) { result == 1 }
@@ -83,7 +77,9 @@ pub fn Tally.error_bound(self, audit_share: Chance, confidence: Confidence) -> S
 
 pub fn weight_of(chance: Chance) -> F64 { F64(whole) / F64(chance.units) }
 
-// Rounds a rate up to a Share. A bound from a small sample can pass 1, which no true rate does.
-pub fn share_above(rate: F64) -> Share {
-  Share.units((min(rate, 1.0) * F64(whole)).ceil().to_int(0, whole) else panic("a rate is 0 to 1"))
+// Rounds a bound up to a Share. One from a small sample can pass 1, which no true rate does.
+fn share_above(bound: F64) -> Share {
+  Share.units(
+    (min(bound, 1.0) * F64(whole)).ceil().to_int(0, whole) else panic("a bound is 0 to 1")
+  )
 }

@@ -14,18 +14,18 @@ fn tally_of(right: Int, wrong: Int, chance: Chance) -> Tally {
 test "an audit stands for all the items that it was drawn from" {
   var tally = tally_of(right: 60, wrong: 0, chance: 1)
   tally.add_many(1, :wrong, 0.05)
-  expect tally.error_rate() == 0.25
+  expect tally.right_weight == 60.0 and tally.wrong_weight == 20.0
 }
 
 test "without verdicts, everything may be wrong" {
   var tally = Tally {}
   tally.add_many(1000, each(Finding.pending, :withdrawn, :unseen), 1)
-  expect tally.error_rate() is none and tally.error_bound(1, :p95) == 1
+  expect tally == Tally {} and tally.error_bound(1, :p95) == 1
 }
 
 test "a clean record never shows that there are no errors" {
   tally = Tally { right_weight: 1e15, heaviest: 1.0 }
-  expect tally.error_rate() == 0 and tally.error_bound(1, :p90) == 0.000001
+  expect tally.error_bound(1, :p90) == 0.000001
 }
 
 test "weights don't make a few audits look like many verdicts" {

@@ -3,7 +3,7 @@
 
 import big { Integer }
 import ./history { Chance }
-import ./policy { Share }
+import ./policy { Share, whole }
 
 // This many tickets that had this chance. A negative count takes their weight away.
 data Term { chance: Chance, count: Int }
@@ -28,7 +28,7 @@ pub fn Balance.add(edit self, chance: Chance, count: Int) {
   claim @total() == (old self).total() + count * exact_weight(chance)
 
   proof estimate_is_near(chance, count)
-  @terms.push(Term { chance, count })
+  add_term(edit @terms, Term { chance, count })
   @estimate += i128(count) * i128(estimate_scale / chance.units)
   @slack += count.abs()
 }
@@ -52,6 +52,67 @@ pub fn Balance.is_positive(edit self) -> Bool {
   has_positive_total(@terms)
 }
 
+// Some tickets, and the part of them that were wrong.
+pub type Ratio { wrong: List<Term>, all: List<Term> }
+  claim 0 <= total_of(@wrong) <= total_of(@all)
+
+pub spec fn Ratio.wrong_weight(self) -> Int { total_of(@wrong) }
+
+pub spec fn Ratio.total(self) -> Int { total_of(@all) }
+
+pub fn Ratio.new() -> Ratio {
+  claim result.wrong_weight() == 0 and result.total() == 0
+
+  Ratio { wrong: [], all: [] }
+}
+
+pub fn Ratio.add(edit self, chance: Chance, is_wrong: Bool) {
+  claim @total() == (old self).total() + exact_weight(chance)
+  claim @wrong_weight()
+    == (old self).wrong_weight() + if is_wrong { exact_weight(chance) } else { 0 }
+
+  add_term(edit @all, Term { chance, count: 1 })
+  if is_wrong { add_term(edit @wrong, Term { chance, count: 1 }) }
+}
+
+// Returns the wrong tickets' share of the weight, rounded up, or none if there are no tickets.
+pub fn Ratio.share(self) -> Share? {
+  claim is_share(result, @wrong_weight(), @total())
+
+  wrong = merged(@wrong)
+  all = merged(@all)
+  if not outweighs(all, 1, [], 0) { return none }
+  var low = 0, high = whole
+  while low < high {
+    invariant 0 <= low <= high <= whole
+    invariant (low - 1) * @total() < @wrong_weight() * whole <= high * @total()
+
+    middle = (low + high) / 2
+    if outweighs(wrong, whole, all, middle) { low = middle + 1 } else { high = middle }
+  }
+
+  Share.units(low)
+}
+
+fn outweighs(these: [Term], times: Int, others: [Term], others_times: Int) -> Bool {
+  claim result == (total_of(these) * times > total_of(others) * others_times)
+
+  var balance = Balance.new()
+  balance.add_all(these, times)
+  balance.add_all(others, -others_times)
+  balance.is_positive()
+}
+
+fn Balance.add_all(edit self, terms: [Term], times: Int) {
+  claim @total() == (old self).total() + total_of(terms) * times
+
+  for at, term in terms {
+    invariant @total() == (old self).total() + total_of(terms[..at]) * times
+
+    @add(term.chance, term.count * times)
+  }
+}
+
 // Returns one term for each chance whose counts don't cancel out.
 fn merged(terms: [Term]) -> List<Term> {
   claim total_of(result) == total_of(terms)
@@ -61,16 +122,23 @@ fn merged(terms: [Term]) -> List<Term> {
   for at, term in by_chance {
     invariant total_of(kept) == total_of(by_chance[..at])
 
-    var count = term.count
-    if kept.last() is some(last) and last.chance == term.chance {
-      count += last.count
-      kept.pop()
-    }
-
-    if count != 0 { kept.push(Term { chance: term.chance, count }) }
+    add_term(edit kept, term)
   }
 
   kept
+}
+
+// A run of terms with the same chance becomes one term, or none if they cancel out.
+fn add_term(edit terms: List<Term>, term: Term) {
+  claim total_of(terms) == total_of(old terms) + term.count * exact_weight(term.chance)
+
+  var count = term.count
+  if terms.last() is some(last) and last.chance == term.chance {
+    count += last.count
+    terms.pop()
+  }
+
+  if count != 0 { terms.push(Term { chance: term.chance, count }) }
 }
 
 // Adds the terms up as one fraction.
@@ -104,7 +172,8 @@ proof fn estimate_is_near(chance: Chance, count: Int) {
   prove is_near(each_one, 1, exact_weight(chance))
 }
 
-// Whether this is the part's share of the total, rounded up to a millionth, or none if there's no total.
+// Whether this is the part's share of the total, rounded up to a millionth, or none if there's no
+// total.
 pub spec fn is_share(share: Share?, part: Int, total: Int) -> Bool {
   found = share else return total == 0
   total > 0 and (found.units - 1) * total < part * 1_000_000 <= found.units * total

@@ -36,10 +36,10 @@ spec fn is_counted(side: Verdict, option: Option, scores: [Score]) -> Bool {
 // In a `require`, this would start a long search for a proof that the bound's formula can't panic.
 spec fn has_true_bounds(options: Options, items: [Item], policy: Policy) -> Bool {
   options.accept.all(
-    option => option.error_bound == errors_at(:accept, option.cutoff, items, policy).bound
+    option => option.error_bound == bound_at(:accept, option.cutoff, items, policy)
   )
     and options.reject.all(
-      option => option.error_bound == errors_at(:reject, option.cutoff, items, policy).bound
+      option => option.error_bound == bound_at(:reject, option.cutoff, items, policy)
     )
 }
 
