@@ -215,6 +215,7 @@ pub proof fn withdrawn_is_never_sent(items: [Item], at: Int, side: Verdict, pati
     not_withdrawn(evidence_in(never_sent, side, patience)),
   )
 
+  // No other item's finding depends on it.
   prove every other in 0..items.size {
     other == at
       or identical(

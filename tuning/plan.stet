@@ -160,7 +160,7 @@ pub proof fn withdrawn_is_no_evidence(
   tally_ignores_withdrawn(side, cutoff, with_it)
   tally_ignores_withdrawn(side, cutoff, without_it)
   rate_ignores_withdrawn(rate, side, cutoff, with_it)
-  rate_ignores_withdrawn(rate, side, cutoff, without_it)
+  rate_ignores_withdrawn(rate, side, cutoff, without_it)  // Other tickets may be withdrawn too.
 }
 
 // The mean chance of a ticket among the latest items, in millionths and rounded up.
@@ -353,6 +353,8 @@ pub fn plan(items: Deque<Item>, current: Cutoffs, policy: Policy) -> Report {
 
   rates = rates_of(pair, for_accept, for_reject)
   missing = count_missing(items, policy.patience)
+
+  // The reported load is that of the latest items, though it's worked out from their sorted scores.
   proof load_is_exact(cutoffs, review_chance, items.items(), latest, policy)
   proof narrower_is_over(options, pair, cutoffs, needed, items.items(), latest, policy)
   Report {

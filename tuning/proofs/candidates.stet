@@ -18,8 +18,6 @@ proof fn tally_of_first(side: Verdict, cutoff: Score?, ordered: [Observation], c
   require holds_first(side, cutoff, ordered, count)
 
   claim identical(tally_within(side, cutoff, ordered), tallied(ordered[..count]))
-
-  filter_none(ordered[count..], seen => covers(side, cutoff, seen.score))
 }
 
 proof fn withdrawn_add_nothing(side: Verdict, cutoff: Score?, observations: [Observation]) {

@@ -66,7 +66,6 @@ proof fn load_by_cover(
     }
 
   recent = history.latest(items, policy.load_window)
-  prove scores.size == recent.size
   prove accept.covered + reject.covered == recent.count(
     item => covers(:accept, accept.cutoff, item.score) or covers(:reject, reject.cutoff, item.score)
   )
@@ -130,7 +129,6 @@ proof fn least_load(
     prove covered < needed
   }
 
-  prove is_on_target(best.reject.cutoff, best.accept.cutoff, items, policy)
   prove every accept in options.accept {
     every reject in options.reject {
       if is_on_target(reject.cutoff, accept.cutoff, items, policy) {
@@ -144,6 +142,7 @@ proof fn least_load(
     }
   }
 
+  // The best pair is among those that the least load is taken over.
   prove options.accept.map(option => option.cutoff).has(best.accept.cutoff)
   prove options.reject.map(option => option.cutoff).has(best.reject.cutoff)
 }

@@ -8,7 +8,6 @@ proof fn sorting_ignores_withdrawn(side: Verdict, all: [Observation]) {
 
   rest = not_withdrawn(all)
   kept = places_kept(all, range_list(0, all.size))
-  prove identical(all, gathered(all, range_list(0, all.size)))
   prove identical(rest, gathered(all, kept))
   prove every j in 0..kept.size {
     every i in 0..j { kept[i] < kept[j] }
@@ -19,17 +18,17 @@ proof fn sorting_ignores_withdrawn(side: Verdict, all: [Observation]) {
   sorted_last = ranking(side, rest).map(at => kept.get(at) else 0)
   prove is_permutation(sorted_first, kept)
   prove kept == range_list(0, rest.size).map(at => kept.get(at) else 0)
-  prove is_permutation(sorted_last, kept)
   prove is_ranked(side, all, sorted_first)
   prove is_ranked(side, all, sorted_last)
   permutation_sorted(sorted_first, sorted_last, (i, j) => goes_before(side, all, i, j))
+
+  // So they give the same observations.
   sort_follows_ranking(side, all)
   sort_follows_ranking(side, rest)
   prove every at in 0..rest.size {
     identical(in_order(side, rest)[at], at_place(all, sorted_last[at]))
   }
 
-  prove identical(in_order(side, rest), gathered(all, sorted_last))
   gathering_kept(all, ranking(side, all))
 }
 
