@@ -52,7 +52,9 @@ fn main() -> u8 {
   Console.print("a load of {report.load}, in {Clock.monotonic() - started}")
   if report.conflict is none or report.review_chance < 1 { return 1 }
   if not (0.199 <= report.load <= 0.2) { return 1 }
-  if drops_stale_items(edit moderator, policy) and withdraws_every_ticket(edit moderator) {
+  if drops_stale_items(edit moderator, policy)
+      and withdraws_every_ticket(edit moderator)
+      and widens_on_ties(policy) {
     0
   } else {
     1
@@ -92,4 +94,29 @@ fn withdraws_every_ticket(edit moderator: Tuner) -> Bool {
   Console.print("{report.withdrawn} withdrawn, in {Clock.monotonic() - started}")
   var loaded = bytes.try_decode<Tuner>(bytes.encode(moderator)) else return false
   report.withdrawn == window and report.overdue == 0 and loaded.retune() == report
+}
+
+// Every score has one agreeing verdict and one error, with a weight that isn't a whole number. So
+// each step and the rate are exact ties, which only exact arithmetic can settle.
+fn widens_on_ties(policy: Policy) -> Bool {
+  // With both regions closed and capacity first, the chance of review is the capacity.
+  closed = Policy {
+    ..policy,
+    accept_error_target: 0,
+    reject_error_target: 0,
+    capacity: 0.999,
+    priority: :capacity,
+  }
+
+  var moderator = Tuner.new(closed, seed: 1), sent = 0
+  while sent < 990_000 {
+    :review(ticket) = moderator.submit(-F64(sent / 2)) else continue
+    moderator.record(ticket, if sent % 2 == 0 { :reject } else { :accept })
+    sent += 1
+  }
+
+  started = Clock.monotonic()
+  report = moderator.set_policy(Policy { ..closed, accept_error_target: 1 })
+  Console.print("ties at every score, in {Clock.monotonic() - started}")
+  report.cutoffs.accept_from == -494_999.0 and report.accept_errors.rate == 0.5
 }
