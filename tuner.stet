@@ -204,10 +204,10 @@ pub fn Tuner.record(edit self, ticket: Ticket, verdict: Verdict) fails TicketErr
   @history.answer(ticket, verdict)
 }
 
-// Gives up on a ticket that nobody can answer, as when its item has been deleted. The item then
-// counts as one that was never sent to a reviewer, unless a verdict comes after all. But it's still
-// among the tickets that half must agree on in a widening, and a check for drift has it as an
-// unanswered one. If it's answered or withdrawn already, nothing changes.
+// Gives up on a ticket that nobody can answer, as when its item has been deleted. In the rates and
+// bounds, the item then counts as one that was never sent to a reviewer, unless a verdict comes
+// after all. But it's still among the tickets that half must agree on in a widening, and a check
+// for drift has it as an unanswered one. If it's answered or withdrawn already, nothing changes.
 pub fn Tuner.withdraw(edit self, ticket: Ticket) fails TicketError {
   spec before = old @history
 
@@ -268,6 +268,8 @@ pub fn Tuner.retune(edit self) -> Report {
   @batch.is_open = false
   policy = Policy { ..@policy, load_window: max(@policy.load_window, @batch.size) }
   report = plan.plan(@history.items, @cutoffs, policy)
+
+  // These carry the plan's claim on a conflict over to the policy that the claims above name.
   prove if report.conflict is some(conflict) {
     plan.is_real(conflict, @cutoffs, @history.items, policy)
   }
