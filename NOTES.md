@@ -7,20 +7,13 @@ None.
 1. No score is both accepted and rejected automatically.
 2. Under the same cutoffs, equal scores fall in the same region.
 3. An item that nobody has reviewed never counts as a correct decision.
-4. An automatic region widens only into scores that enough verdicts back, whatever the priority. Verdicts on safer scores never make up for tickets further out that disagree, are unanswered or are withdrawn.
-5. A verdict counts once, weighted by how unlikely its item was to be seen when it was submitted.
-6. If my error targets need more review than I have, I'm told.
-7. The priority that I declared is kept: either no region is over its error target, or the planned review fits my capacity.
-8. A reviewer's verdict on one score never counts for an item with another score, even after I load an older save.
-9. With capacity first, no region is over its target while a narrower candidate for it would still fit my capacity with nothing deferred.
-10. Once an item is dropped as stale, it never counts toward an error rate, a bound or a widening. Rules 4 and 7 are judged on the items that are left.
-11. A retune drops items as stale just when it reports drift, and never drops a recent one.
-12. An unanswered ticket is never a sign of drift.
-13. A withdrawn ticket is never overdue, and never counts as an error.
-14. Withdrawing never removes or changes a verdict, and never changes another item.
-15. Whatever the priority, a region never widens across a range of the added scores in which its errors outnumber its agreeing verdicts by 30 or more.
-16. Whatever the priority, a region widens only if, from any added score out to its new cutoff, agreeing verdicts are at least half of the tickets, both by number and by weight.
-17. The forecast covers all of my latest batch that's still in the window.
+4. Whatever the priority, an automatic region widens only into scores that enough verdicts back. The added scores have at least `min_verdicts` agreeing verdicts. From any of them out to the new cutoff, agreeing verdicts are at least half of the tickets, both by number and by weight, so verdicts on safer scores never make up for tickets further out that disagree, are unanswered or are withdrawn. And in no range of them do the errors outnumber the agreeing verdicts by 30 or more.
+5. A verdict counts once, weighted by how unlikely its item was to be seen when it was submitted. It never counts for an item with another score, even after I load an older save.
+6. If my error targets need more review than I have, I'm told, and the priority that I declared is kept: either no region is over its error target, or the planned review fits my capacity. With capacity first, no region is over its target while a narrower candidate for it would still fit my capacity with nothing deferred.
+7. The forecast covers all of my latest batch that's still in the window.
+8. An unanswered ticket is never a sign of drift.
+9. A retune drops items as stale just when it reports drift, and never drops a recent one. A dropped item never counts toward an error rate, a bound or a widening, so rules 4 and 6 are judged on the items that are left.
+10. A withdrawn ticket is never overdue, and never counts as an error. Withdrawing it never removes or changes a verdict, and never changes another item.
 
 ## Other rules that a user would notice
 - The rules on widening apply even if a region's target has room. So a conflict can be reported, or items deferred, where the targets alone would allow an automatic decision.
@@ -42,7 +35,7 @@ None.
 - With no items, as at first or after starting over, the forecast assumes that everything needs review, so the first reports show a conflict unless the capacity is 1.
 - Lowering `audit_share` can close a region at once, since its evidence is counted as if it had been audited at that share.
 - A ticket doesn't name its tuner, so another tuner takes it if that has a ticket at the same place for an equal score.
-- A bare number is trusted for an item from an earlier version's save. If that version had already issued the number twice, after a crash, nothing can tell the two apart, and rule 8 isn't kept for it until the item leaves the window.
+- A bare number is trusted for an item from an earlier version's save. If that version had already issued the number twice, after a crash, nothing can tell the two apart, and rule 5 isn't kept for it until the item leaves the window.
 - A region's recent tickets are all those whose scores it holds at the check, even if they were issued for review before it held them.
 - The recent items count toward making an older ticket overdue, in the bound on the older items alone. So an older ticket counts there just as it does in a report.
 - A withdrawn ticket counts against a widening until it's answered or leaves the window. A region doesn't narrow to a score whose tickets are all withdrawn.
