@@ -1,3 +1,5 @@
+import ./tests/helpers { feed, feed_withdrawn, load, started, ticket_of }
+
 const usual = Policy {
   accept_error_target: 0.05,
   reject_error_target: 0.05,
@@ -8,36 +10,7 @@ const usual = Policy {
   patience: 100,
 }
 
-fn ticket_of(decision: Decision) -> Ticket? {
-  match decision {
-    :audit(_, ticket) | :review(ticket) => ticket
-    :automatic(_) | :deferred => none
-  }
-}
-
-// Submits some items, and has a reviewer give this verdict on each one that's sent, if there is a
-// verdict. Returns how many were sent.
-fn Tuner.feed(edit self, count: Int, score: F64, verdict: Verdict?) -> ignorable Int {
-  var sent = 0
-  for _ in 0..count {
-    ticket = ticket_of(@submit(score)) else continue
-    sent += 1
-    if verdict is some(given) { @record(ticket, given) }
-  }
-
-  sent
-}
-
 fn Tuner.edges(self) -> (Score?, Score?) { (@cutoffs.reject_up_to, @cutoffs.accept_from) }
-
-// Returns a tuner that has seen 1,000 good items at 0.9 and 1,000 bad ones at 0.1.
-fn trained(seed: Int = 1) -> Tuner {
-  var tuner = Tuner.new(usual, seed)
-  tuner.feed(1000, 0.9, :accept)
-  tuner.feed(1000, 0.1, :reject)
-  _ = tuner.retune()
-  tuner
-}
 
 test "a new tuner sends everything to review" {
   var tuner = Tuner.new(usual, 1)
@@ -51,24 +24,24 @@ test "a bad policy, score or ticket is refused" {
   expect tuner.submit(F64.nan()) fails NanScore {}
   expect tuner.record(Ticket(0), :accept) fails :unknown
   ticket = ticket_of(tuner.submit(0.5)) else panic("a new tuner reviews everything")
-  tuner.feed(3999, 0.5, none)
+  feed(edit tuner, 3999, 0.5, none)
   expect tuner.record(ticket, :accept) succeeds
-  tuner.feed(1, 0.5, none)
+  feed(edit tuner, 1, 0.5, none)
   expect tuner.record(ticket, :accept) fails :expired
 }
 
 test "verdicts open both regions, and a share of their decisions is audited" {
-  var tuner = trained()
+  var tuner = started(usual)
   expect tuner.edges() == (0.1, 0.9)
   expect tuner.submit(0.95) is :automatic(:accept) | :audit(:accept, _)
   expect tuner.submit(0.05) is :automatic(:reject) | :audit(:reject, _)
   expect tuner.submit(0.5) is :review(_)
-  expect 1880 <= tuner.feed(10_000, each(0.1, 0.9), none) <= 2120
+  expect 1880 <= feed(edit tuner, 10_000, each(0.1, 0.9), none).size <= 2120
 }
 
 test "the seed determines which items are audited" {
   audits = [1, 1, 2].map(seed => {
-    var tuner = trained(seed)
+    var tuner = started(usual, seed)
     List.filled_by(100, _ => tuner.submit(0.9) is :audit(_, _))
   })
 
@@ -95,14 +68,14 @@ test "a chance of n millionths sends an item on n of the million draws" {
 test "a higher confidence needs more verdicts to open a region" {
   (confidence, enough) = each((Confidence.p90, 247), (Confidence.p95, 351), (Confidence.p99, 611))
   var tuner = Tuner.new(Policy { ..usual, confidence }, 1)
-  tuner.feed(enough - 1, 0.9, :accept)
+  feed(edit tuner, enough - 1, 0.9, :accept)
   expect tuner.retune().cutoffs.accept_from is none
-  tuner.feed(1, 0.9, :accept)
+  feed(edit tuner, 1, 0.9, :accept)
   expect tuner.retune().cutoffs.accept_from == 0.9
 }
 
 test "a region is open only if its audits alone could keep it open" {
-  var tuner = trained()
+  var tuner = started(usual)
 
   // A 5% target takes about 70 clean verdicts, and each region has 1,000 items to audit.
   expect tuner.set_policy(Policy { ..usual, audit_share: 0.06 }).cutoffs == Cutoffs.closed()
@@ -111,17 +84,17 @@ test "a region is open only if its audits alone could keep it open" {
 }
 
 test "audits are weighted, so a few bad ones close a region" {
-  var tuner = trained()
+  var tuner = started(usual)
 
   // Counted plainly, these would be about 2% of the verdicts. They stand for 9% of the items.
-  audits = tuner.feed(100, 0.9, :reject)
+  audits = feed(edit tuner, 100, 0.9, :reject).size
   expect 12 <= audits <= 28
   _ = tuner.retune()
   expect tuner.edges() == (0.1, none)
 }
 
 test "decisions that weren't audited don't improve a region's record" {
-  var tuner = trained()
+  var tuner = started(usual)
   before = tuner.retune()
   for _ in 0..50 {
     // Any item that is audited is put back, so that only unaudited ones are added.
@@ -133,24 +106,24 @@ test "decisions that weren't audited don't improve a region's record" {
 }
 
 test "a region closes if its audits go unanswered" {
-  var tuner = trained()
-  tuner.feed(100, 0.9, none)
+  var tuner = started(usual)
+  feed(edit tuner, 100, 0.9, none)
   expect tuner.retune().cutoffs.accept_from == 0.9
-  tuner.feed(100, 0.9, none)
+  feed(edit tuner, 100, 0.9, none)
   expect tuner.retune().cutoffs.accept_from is none
 }
 
 test "a region closes once its verdicts have left the window" {
-  var tuner = trained()
-  tuner.feed(4000, 0.1, :reject)
+  var tuner = started(usual)
+  feed(edit tuner, 4000, 0.1, :reject)
   _ = tuner.retune()
   expect tuner.edges() == (0.1, none)
 }
 
 test "equal scores aren't split, even if some of them could be accepted" {
   var tuner = Tuner.new(usual, 1)
-  tuner.feed(1000, 0.0, :accept)
-  tuner.feed(1000, -0.0, :reject)
+  feed(edit tuner, 1000, 0.0, :accept)
+  feed(edit tuner, 1000, -0.0, :reject)
   expect tuner.retune().cutoffs == Cutoffs.closed()
 }
 
@@ -158,37 +131,34 @@ test "equal scores aren't split, even if some of them could be accepted" {
 // takes 30 agreeing verdicts. It has some at 0.89, and a stray one at 0.1.
 fn with_stray_verdict(near: Int = 29) -> Tuner {
   var tuner = Tuner.new(Policy { ..usual, reject_error_target: 0 }, 1)
-  tuner.feed(2000, 0.9, :accept)
+  feed(edit tuner, 2000, 0.9, :accept)
   expect tuner.retune().cutoffs.accept_from == 0.9
-  tuner.feed(near, 0.89, :accept)
-  tuner.feed(1, 0.1, :accept)
+  feed(edit tuner, near, 0.89, :accept)
+  feed(edit tuner, 1, 0.1, :accept)
   tuner
 }
 
 test "a stray verdict doesn't carry a region past scores that reviewers rejected" {
   var tuner = with_stray_verdict(near: each(29, 28))
-  tuner.feed(each(2, 60, 120), 0.3, :reject)
+  feed(edit tuner, each(2, 60, 120), 0.3, :reject)
   expect tuner.retune().cutoffs.accept_from == 0.9
 }
 
 test "a stray verdict doesn't carry a region past scores that reviewers haven't answered" {
   var tuner = with_stray_verdict()
-  tuner.feed(30, 0.3, none)
+  feed(edit tuner, 30, 0.3, none)
   expect tuner.retune().cutoffs.accept_from == 0.9
 }
 
 test "a stray verdict doesn't carry a region past scores whose tickets were withdrawn" {
   var tuner = with_stray_verdict(near: each(29, 28))
-  for _ in 0..30 {
-    tuner.withdraw(ticket_of(tuner.submit(0.3)) else panic("0.3 is reviewed"))
-  }
-
+  feed_withdrawn(edit tuner, 30, 0.3)
   expect tuner.retune().cutoffs.accept_from == 0.9
 }
 
 test "with capacity first, scores that reviewers rejected are deferred, and not accepted" {
   var tuner = with_stray_verdict()
-  tuner.feed(1000, 0.3, :reject)
+  feed(edit tuner, 1000, 0.3, :reject)
   report = tuner.set_policy(Policy { ..tuner.policy, capacity: 0.3, priority: :capacity })
   expect report.cutoffs.accept_from == 0.9 and report.review_chance < 1 and report.load <= 0.3
 }
@@ -204,12 +174,12 @@ test "a step with enough verdicts can cross scores that no ticket has had" {
 // are bad, and 400 at 0.4, where half are. Reviewing those and auditing the rest takes 52%.
 fn with_doubtful_items(policy: Policy) -> Tuner {
   var tuner = Tuner.new(Policy { ..policy, capacity: 1 }, 1)
-  tuner.feed(600, 0.9, :accept)
-  tuner.feed(300, 0.6, :accept)
-  tuner.feed(100, 0.6, :reject)
-  tuner.feed(200, 0.4, :accept)
-  tuner.feed(200, 0.4, :reject)
-  tuner.feed(600, 0.1, :reject)
+  feed(edit tuner, 600, 0.9, :accept)
+  feed(edit tuner, 300, 0.6, :accept)
+  feed(edit tuner, 100, 0.6, :reject)
+  feed(edit tuner, 200, 0.4, :accept)
+  feed(edit tuner, 200, 0.4, :reject)
+  feed(edit tuner, 600, 0.1, :reject)
   tuner.policy = policy
   tuner
 }
@@ -225,17 +195,17 @@ test "with the error targets first, a conflict is reported and the review goes a
   report = tuner.retune()
   expect report.conflict == Conflict { needed: 0.52, available: 0.519999 }
   expect tuner.edges() == (0.1, 0.9) and report.load == 0.52
-  expect tuner.feed(100, 0.5, none) == 100
+  expect feed(edit tuner, 100, 0.5, none).size == 100
 }
 
 // Returns a tuner whose targets would let either region take the items at 0.5.
 fn with_contested_items(good: Int, bad: Int, capacity: Share) -> Tuner {
   var tuner =
     Tuner.new(Policy { ..usual, accept_error_target: 0.2, reject_error_target: 0.2, capacity }, 1)
-  tuner.feed(900, 0.9, :accept)
-  tuner.feed(900, 0.1, :reject)
-  tuner.feed(good, 0.5, :accept)
-  tuner.feed(bad, 0.5, :reject)
+  feed(edit tuner, 900, 0.9, :accept)
+  feed(edit tuner, 900, 0.1, :reject)
+  feed(edit tuner, good, 0.5, :accept)
+  feed(edit tuner, bad, 0.5, :reject)
   tuner
 }
 
@@ -265,9 +235,9 @@ test "the load follows the latest scores, and not the whole window" {
 
   // The first batch is the whole window.
   expect tuner.retune().load == 0.52
-  tuner.feed(100, 0.1, :reject)
+  feed(edit tuner, 100, 0.1, :reject)
   expect tuner.retune().load == 0.2
-  tuner.feed(75, 0.5, none)
+  feed(edit tuner, 75, 0.5, none)
   expect tuner.retune().conflict == Conflict { needed: 0.8, available: 0.6 }
 }
 
@@ -291,8 +261,8 @@ fn report_in_conflict(rows: [(F64, Int, Int)], targets: (Share, Share), capacity
 
   var tuner = Tuner.new(policy, 1)
   for (score, good, bad) in rows {
-    tuner.feed(good, score, :accept)
-    tuner.feed(bad, score, :reject)
+    feed(edit tuner, good, score, :accept)
+    feed(edit tuner, bad, score, :reject)
   }
 
   report = tuner.set_policy(Policy { ..policy, capacity, priority: :capacity })
@@ -355,7 +325,7 @@ test "the regions go back within their targets when there's room again" {
 
 test "capacity doesn't open a region without verdicts, and the excess is deferred" {
   var tuner = Tuner.new(Policy { ..usual, capacity: 0.3, priority: :capacity }, 1)
-  expect 1100 <= tuner.feed(4000, 0.9, none) <= 1300
+  expect 1100 <= feed(edit tuner, 4000, 0.9, none).size <= 1300
   report = tuner.retune()
   expect report.cutoffs == Cutoffs.closed()
     and report.conflict == Conflict { needed: 1, available: 0.3 }
@@ -364,14 +334,14 @@ test "capacity doesn't open a region without verdicts, and the excess is deferre
 
 test "a verdict is weighted by the chance that its item had, even if that has changed" {
   var tuner = Tuner.new(Policy { ..usual, capacity: 0.25, priority: :capacity }, 1)
-  wrong = tuner.feed(40, 0.9, :reject)
+  wrong = feed(edit tuner, 40, 0.9, :reject).size
   _ = tuner.set_policy(Policy { ..tuner.policy, capacity: 1 })
-  tuner.feed(2000 - 4 * wrong, 0.9, :accept)
+  feed(edit tuner, 2000 - 4 * wrong, 0.9, :accept)
   expect wrong > 0 and tuner.retune().accept_errors.rate == Share.units(wrong * 2000)
 }
 
 test "a new policy takes effect at once, and a bad one changes nothing" {
-  var tuner = trained()
+  var tuner = started(usual)
   expect tuner.set_policy(Policy { ..usual, capacity: 0.1 }) fails :audits_exceed_capacity
   expect tuner.policy == usual and tuner.edges() == (0.1, 0.9)
 
@@ -381,7 +351,7 @@ test "a new policy takes effect at once, and a bad one changes nothing" {
 }
 
 test "a target of 0 closes its region, even with capacity first" {
-  var tuner = trained()
+  var tuner = started(usual)
   report =
     tuner.set_policy(Policy { ..usual, reject_error_target: 0, capacity: 0.3, priority: :capacity })
   expect tuner.edges() == (none, 0.9) and report.review_chance == 0.4
@@ -389,16 +359,16 @@ test "a target of 0 closes its region, even with capacity first" {
 
 test "overdue tickets are reported, and a late verdict still counts" {
   var tuner = Tuner.new(usual, 1)
-  tickets = List.filled_by(1000, _ => ticket_of(tuner.submit(0.9)) else panic("all are reviewed"))
+  tickets = feed(edit tuner, 1000, 0.9, none)
   expect tuner.retune().overdue == 900 and tuner.edges() == (none, none)
   for ticket in tickets { tuner.record(ticket, :accept) }
   expect tuner.retune().overdue == 0 and tuner.edges() == (none, 0.9)
 }
 
 test "a saved tuner carries on as the original does" {
-  var original = trained()
+  var original = started(usual)
   ticket = ticket_of(original.submit(0.5)) else panic("0.5 is reviewed")
-  var restored = bytes.try_decode<Tuner>(bytes.encode(original)) else panic("it was just saved")
+  var restored = load(bytes.encode(original))
   original.record(ticket, :accept)
   restored.record(ticket, :accept)
   for _ in 0..200 { expect restored.submit(0.9) == original.submit(0.9) }
@@ -417,8 +387,8 @@ test "a damaged save is refused, or gives a tuner that still works" {
     },
     1,
   )
-  small.feed(5, 0.9, :accept)
-  small.feed(5, 0.1, :reject)
+  feed(edit small, 5, 0.9, :accept)
+  feed(edit small, 5, 0.1, :reject)
   _ = small.retune()
   expect small.edges() == (0.1, 0.9)
   saved = bytes.encode(small)
@@ -428,7 +398,7 @@ test "a damaged save is refused, or gives a tuner that still works" {
       var damaged = copy saved
       damaged[at] = byte
       var loaded = bytes.try_decode<Tuner>(damaged) else continue
-      loaded.feed(3, 0.5, :accept)
+      feed(edit loaded, 3, 0.5, :accept)
       expect loaded.retune().load > 0
     }
   }

@@ -2,7 +2,8 @@
 import bytes
 import codec
 import random
-import tuner { Conflict, Cutoffs, Policy, Report, Ticket, Tuner, Verdict }
+import tuner { Conflict, Cutoffs, NanScore, Policy, Priority, Report, Ticket, Tuner, Verdict }
+import ./helpers { feed, load, started }
 
 const usual = Policy {
   accept_error_target: 0.1,
@@ -14,27 +15,11 @@ const usual = Policy {
   patience: 50,
 }
 
-// Submits some items, and has a reviewer give this verdict on each one that's sent, if there is a
-// verdict.
-fn Tuner.feed(edit self, count: Size, score: F64, verdict: Verdict?) {
-  for _ in 0..count {
-    :audit(_, ticket) | :review(ticket) = @submit(score) else continue
-    if verdict is some(given) { @record(ticket, given) }
-  }
-}
-
-fn load(saved: [u8]) -> Tuner {
-  bytes.try_decode<Tuner>(saved) else panic("it's a whole save")
-}
-
 // Has opened both regions, and has since been given 900 doubtful items and then 100 good ones.
 fn with_sorted_batch() -> Tuner {
-  var moderator = Tuner.new(usual, 1)
-  moderator.feed(1000, 0.9, :accept)
-  moderator.feed(1000, 0.1, :reject)
-  expect moderator.retune().cutoffs == Cutoffs.of(0.1, 0.9)
-  moderator.feed(900, 0.5, none)
-  moderator.feed(100, 0.9, :accept)
+  var moderator = started(usual)
+  feed(edit moderator, 900, 0.5, none)
+  feed(edit moderator, 100, 0.9, :accept)
   moderator
 }
 
@@ -49,7 +34,7 @@ test "the forecast covers the whole batch until the next one, whenever the tuner
   expect moderator.retune() == report
 
   if each(false, true) { moderator = load(bytes.encode(moderator)) }
-  moderator.feed(50, 0.9, :accept)
+  feed(edit moderator, 50, 0.9, :accept)
   later = moderator.retune()
   expect later.load == 0.5 and later.conflict is none
 }
@@ -65,21 +50,21 @@ test "with capacity first, the chance of review is what the whole batch can affo
 test "a policy change ends a batch" {
   var moderator = with_sorted_batch()
   _ = moderator.set_policy(usual)
-  moderator.feed(50, 0.9, :accept)
+  feed(edit moderator, 50, 0.9, :accept)
   expect moderator.retune().load == 0.5
 }
 
 test "a batch goes on through a save, a refused policy and a refused score" {
   var moderator = load(bytes.encode(with_sorted_batch()))
   expect moderator.set_policy(Policy { ..usual, audit_share: 0 }) fails :no_audits
-  expect moderator.submit(F64.nan()) fails tuner.NanScore {}
-  moderator.feed(500, 0.9, :accept)
+  expect moderator.submit(F64.nan()) fails NanScore {}
+  feed(edit moderator, 500, 0.9, :accept)
   expect moderator.retune().load == 0.8
 }
 
 test "the forecast leaves out the part of a batch that has left the window" {
   var moderator = with_sorted_batch()
-  moderator.feed(100, 0.9, :accept)
+  feed(edit moderator, 100, 0.9, :accept)
   expect moderator.set_policy(Policy { ..usual, window: 500 }).load == 0.8
   expect moderator.set_policy(usual).load == 0.8
 }
@@ -110,8 +95,8 @@ test "an earlier save loads, and its items are in no batch" {
   report = moderator.retune()
   expect report.cutoffs == Cutoffs.of(0.1, 0.9) and report.load == 0.5 and report.conflict is none
 
-  continued.feed(100, 0.5, none)
-  continued.feed(100, 0.9, :accept)
+  feed(edit continued, 100, 0.5, none)
+  feed(edit continued, 100, 0.9, :accept)
   expect continued.retune().load == 0.75
 }
 
@@ -119,7 +104,7 @@ test "an earlier save loads, and its items are in no batch" {
 data Day { sent: Int, forecast: Report }
 
 // Runs the README's example with each day's 10,000 items in ascending order. Returns days 11 to 30.
-fn sorted_days(priority: tuner.Priority, spread: F64) -> List<Day> {
+fn sorted_days(priority: Priority, spread: F64) -> List<Day> {
   policy = Policy { accept_error_target: 0.01, reject_error_target: 0.02, capacity: 0.25, priority }
   var moderator = Tuner.new(policy, 1), world = random.new(1), forecast = moderator.retune()
   var days = List<Day>()

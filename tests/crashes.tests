@@ -2,6 +2,7 @@
 import bytes
 import codec
 import tuner { Cutoffs, Policy, Ticket, Tuner, Verdict }
+import ./helpers { load, load_ticket }
 
 const usual = Policy {
   accept_error_target: 0.2,
@@ -11,14 +12,8 @@ const usual = Policy {
   audit_share: 0.5,
 }
 
-fn load(saved: [u8]) -> Tuner {
-  bytes.try_decode<Tuner>(saved) else panic("it's a whole save")
-}
-
 // Stores a ticket and reads it back, as README.md says to.
-fn stored(ticket: Ticket) -> Ticket {
-  bytes.try_decode<Ticket>(bytes.encode(ticket)) else panic("it was just stored")
-}
+fn stored(ticket: Ticket) -> Ticket { load_ticket(bytes.encode(ticket)) }
 
 fn issue(edit moderator: Tuner, count: Size, score: F64) -> List<Ticket> {
   List.filled_by(count, _ => {

@@ -3,58 +3,20 @@ import bytes
 import codec
 import random
 import tuner { Cutoffs, DriftCheck, Errors, Policy, Report, Ticket, Tuner, Verdict }
-
-// Every item gets a ticket, so any seed will do.
-const usual = Policy {
-  accept_error_target: 0.1,
-  reject_error_target: 0.1,
-  capacity: 1,
-  priority: :error_targets,
-  audit_share: 1,
-  patience: 50,
-}
-
-// Submits some items, and has a reviewer give this verdict on each, if there is a verdict.
-fn Tuner.feed(edit self, count: Size, score: F64, verdict: Verdict?) -> ignorable List<Ticket> {
-  var tickets = List<Ticket>()
-  for _ in 0..count {
-    :audit(_, ticket) | :review(ticket) = @submit(score) else panic("every item is sent")
-    tickets.push(ticket)
-    if verdict is some(given) { @record(ticket, given) }
-  }
-
-  tickets
-}
-
-fn Tuner.withdraw_all(edit self, tickets: [Ticket]) {
-  for ticket in tickets { @withdraw(ticket) }
-}
-
-fn load(saved: [u8]) -> Tuner {
-  bytes.try_decode<Tuner>(saved) else panic("it's a whole save")
-}
-
-// Has seen 1,000 good items at 0.9 and then 1,000 bad ones at 0.1, and has opened both regions.
-fn started(policy: Policy = usual) -> Tuner {
-  var moderator = Tuner.new(policy, 1)
-  moderator.feed(1000, 0.9, :accept)
-  moderator.feed(1000, 0.1, :reject)
-  expect moderator.retune().cutoffs == Cutoffs.of(0.1, 0.9)
-  moderator
-}
+import ./helpers { all_audited, feed, feed_withdrawn, load, load_ticket, started, withdraw_all }
 
 // Leaves 200 tickets at 0.9 unanswered until they're all overdue, and returns them.
-fn Tuner.lose_tickets(edit self) -> List<Ticket> {
-  lost = @feed(200, 0.9, none)
-  @feed(100, 0.1, :reject)
+fn lose_tickets(edit moderator: Tuner) -> List<Ticket> {
+  lost = feed(edit moderator, 200, 0.9, none)
+  feed(edit moderator, 100, 0.1, :reject)
   lost
 }
 
 test "withdrawn tickets aren't overdue and aren't errors, so their region stays open" {
   var moderator = started()
-  lost = moderator.lose_tickets()
+  lost = lose_tickets(edit moderator)
   var untouched = copy moderator
-  moderator.withdraw_all(lost)
+  withdraw_all(edit moderator, lost)
   report = moderator.retune()
   expect report.withdrawn == 200 and report.overdue == 0 and report.cutoffs == Cutoffs.of(0.1, 0.9)
   expect report.accept_errors == Errors { rate: 0, bound: 0.003628 }
@@ -65,13 +27,13 @@ test "withdrawn tickets aren't overdue and aren't errors, so their region stays 
 
 test "the other tickets stay overdue, and withdrawing twice or loading a save changes nothing" {
   var moderator = started()
-  lost = moderator.lose_tickets()
-  moderator.withdraw_all(lost[..150])
+  lost = lose_tickets(edit moderator)
+  withdraw_all(edit moderator, lost[..150])
   report = moderator.retune()
   expect report.withdrawn == 150 and report.overdue == 50 and report.cutoffs == Cutoffs.of(0.1, 0.9)
   expect report.accept_errors == Errors { rate: 0.04762, bound: 0.060435 }
 
-  moderator.withdraw_all(lost[..150])
+  withdraw_all(edit moderator, lost[..150])
   expect moderator.retune() == report
   moderator = load(bytes.encode(moderator))
   expect moderator.retune() == report
@@ -79,38 +41,38 @@ test "the other tickets stay overdue, and withdrawing twice or loading a save ch
 
 test "a verdict that comes after all counts as usual, and can't be withdrawn" {
   var moderator = started()
-  lost = moderator.lose_tickets()
-  moderator.withdraw_all(lost)
+  lost = lose_tickets(edit moderator)
+  withdraw_all(edit moderator, lost)
   _ = moderator.retune()
   for ticket in lost[..20] { moderator.record(ticket, :reject) }
   report = moderator.retune()
   expect report.withdrawn == 180
   expect report.accept_errors == Errors { rate: 0.019608, bound: 0.02877 }
 
-  moderator.withdraw_all(lost[..20])
+  withdraw_all(edit moderator, lost[..20])
   expect moderator.retune() == report
 }
 
 test "a withdrawn ticket holds back no later verdict" {
-  var moderator = started(Policy { ..usual, patience: 10_000 })
-  first = moderator.feed(1, 0.9, none)
-  moderator.feed(90, 0.9, :accept)
-  moderator.feed(10, 0.9, :reject)
+  var moderator = started(Policy { ..all_audited, patience: 10_000 })
+  first = feed(edit moderator, 1, 0.9, none)
+  feed(edit moderator, 90, 0.9, :accept)
+  feed(edit moderator, 10, 0.9, :reject)
   expect moderator.retune().accept_errors.rate == 0.009901
 
-  moderator.withdraw_all(first)
+  withdraw_all(edit moderator, first)
   report = moderator.retune()
   expect report.accept_errors.rate == 0.009091 and report.withdrawn == 1
 }
 
 test "withdrawing lets a region open, but not until the next retune" {
-  var moderator = Tuner.new(usual, 1)
-  lost = moderator.feed(20, 0.9, none)
-  moderator.feed(100, 0.9, :accept)
+  var moderator = Tuner.new(all_audited, 1)
+  lost = feed(edit moderator, 20, 0.9, none)
+  feed(edit moderator, 100, 0.9, :accept)
   closed = moderator.retune()
   expect closed.overdue == 20 and closed.cutoffs == Cutoffs.closed()
 
-  moderator.withdraw_all(lost)
+  withdraw_all(edit moderator, lost)
   expect moderator.cutoffs == Cutoffs.closed()
   report = moderator.retune()
   expect report.cutoffs == Cutoffs.of(none, 0.9) and report.withdrawn == 20
@@ -118,9 +80,9 @@ test "withdrawing lets a region open, but not until the next retune" {
 }
 
 test "a check for drift has withdrawn tickets among the recent ones, as unanswered" {
-  var moderator = started(Policy { ..usual, recent_window: 200 })
-  moderator.withdraw_all(moderator.feed(169, 0.9, none))
-  moderator.feed(31, 0.9, :reject)
+  var moderator = started(Policy { ..all_audited, recent_window: 200 })
+  feed_withdrawn(edit moderator, 169, 0.9)
+  feed(edit moderator, 31, 0.9, :reject)
   report = moderator.retune()
   expect report.accept_drift == DriftCheck {
     tickets: 200,
@@ -136,16 +98,16 @@ test "a check for drift has withdrawn tickets among the recent ones, as unanswer
 
 test "a ticket that can't be answered can't be withdrawn" {
   var moderator = started()
-  lost = moderator.lose_tickets()
-  moderator.withdraw_all(lost)
+  lost = lose_tickets(edit moderator)
+  withdraw_all(edit moderator, lost)
   _ = moderator.retune()
   expect moderator.start_over().withdrawn == 0
   for ticket in lost { expect moderator.withdraw(ticket) fails :expired }
 
   saved = bytes.encode(moderator)
-  after_save = moderator.feed(1, 0.9, none)
+  after_save = feed(edit moderator, 1, 0.9, none)
   moderator = load(saved)
-  moderator.feed(1, 0.1, none)
+  feed(edit moderator, 1, 0.1, none)
   expect moderator.withdraw(after_save[0]) fails :unknown
   expect moderator.retune().withdrawn == 0
 }
@@ -174,27 +136,28 @@ fn old_tickets() -> List<Ticket> {
   List.filled_by(200, at => {
     var stored = from_hex("82e902766b1fcdccccccccccec3f19")
     stored.put_le16(u16(2000 + at))
-    bytes.try_decode<Ticket>(stored) else panic("it's a whole ticket")
+    load_ticket(stored)
   })
 }
 
 test "an earlier save loads, and its tickets can be withdrawn" {
   var loaded = load(old_save()), current = started()
-  loaded.withdraw_all(old_tickets())
-  current.withdraw_all(current.lose_tickets())
+  withdraw_all(edit loaded, old_tickets())
+  lost = lose_tickets(edit current)
+  withdraw_all(edit current, lost)
   report = loaded.retune()
   expect report == current.retune() and report.withdrawn == 200
 }
 
 test "a withdrawn ticket's item is in the forecast of the load, until it leaves the window" {
-  var moderator = started(Policy { ..usual, window: 2100, load_window: 400 })
+  var moderator = started(Policy { ..all_audited, window: 2100, load_window: 400 })
   _ = moderator.set_policy(Policy { ..moderator.policy, audit_share: 0.5 })
-  lost = moderator.feed(100, 0.5, none)
-  moderator.withdraw_all(lost)
+  lost = feed(edit moderator, 100, 0.5, none)
+  withdraw_all(edit moderator, lost)
   report = moderator.retune()
   expect report.load == 0.625 and report.withdrawn == 100
 
-  moderator.feed(2040, 0.5, :accept)
+  feed(edit moderator, 2040, 0.5, :accept)
   expect moderator.retune().withdrawn == 60
   expect moderator.withdraw(lost[39]) fails :expired
 }
