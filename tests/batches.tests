@@ -3,7 +3,7 @@ import bytes
 import codec
 import random
 import tuner { Conflict, Cutoffs, NanScore, Policy, Priority, Report, Ticket, Tuner, Verdict }
-import ./helpers { feed, load, started }
+import ./helpers { feed, load, readme_item, readme_policy, started }
 
 const usual = Policy {
   accept_error_target: 0.1,
@@ -105,15 +105,11 @@ data Day { sent: Int, forecast: Report }
 
 // Runs the README's example with each day's 10,000 items in ascending order. Returns days 11 to 30.
 fn sorted_days(priority: Priority, spread: F64) -> List<Day> {
-  policy = Policy { accept_error_target: 0.01, reject_error_target: 0.02, capacity: 0.25, priority }
+  policy = Policy { ..readme_policy, priority }
   var moderator = Tuner.new(policy, 1), world = random.new(1), forecast = moderator.retune()
   var days = List<Day>()
   for _ in 1..=30 {
-    items = List.filled_by(10_000, _ => {
-      (truth, mean) = if world.chance(0.6) { (Verdict.accept, 0.7) } else { (Verdict.reject, 0.3) }
-      (mean + spread * world.normal(), truth)
-    })
-
+    items = List.filled_by(10_000, _ => readme_item(edit world, spread))
     var queue = List<(Ticket, Verdict)>()
     for (score, truth) in items.sorted_by(item => item.0) {
       if moderator.submit(score) is :audit(_, ticket) | :review(ticket) {

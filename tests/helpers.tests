@@ -1,5 +1,6 @@
 // What the tests of a whole tuner share. The model in rules.tests uses none of it.
 import bytes
+import random
 import tuner { Cutoffs, Decision, Policy, Share, Ticket, Tuner, Verdict }
 
 // Every item gets a ticket, so any seed will do.
@@ -10,6 +11,20 @@ pub const all_audited = Policy {
   priority: :error_targets,
   audit_share: 1,
   patience: 50,
+}
+
+// The policy in README.md's example.
+pub const readme_policy = Policy {
+  accept_error_target: 0.01,
+  reject_error_target: 0.02,
+  capacity: 0.25,
+  priority: :capacity,
+}
+
+// Returns the next item of the stream in README.md's example, as its score and what it deserves.
+pub fn readme_item(edit world: random.Rng, spread: F64 = 0.1) -> (F64, Verdict) {
+  (truth, mean) = if world.chance(0.6) { (Verdict.accept, 0.7) } else { (Verdict.reject, 0.3) }
+  (mean + spread * world.normal(), truth)
 }
 
 pub fn ticket_of(decision: Decision) -> Ticket? {

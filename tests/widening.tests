@@ -2,14 +2,8 @@
 import random
 import tuner { Cutoffs, Policy, Share, Tuner, Verdict }
 import ./helpers {
-  all_audited, feed, feed_tickets, feed_withdrawn, heavier, lighter, started, with_weighted_tickets,
-}
-
-const readme_policy = Policy {
-  accept_error_target: 0.01,
-  reject_error_target: 0.02,
-  capacity: 0.25,
-  priority: :capacity,
+  all_audited, feed, feed_tickets, feed_withdrawn, heavier, lighter, readme_item, readme_policy,
+  started, with_weighted_tickets,
 }
 
 test "a region doesn't cross scores that reviewers all rejected, though its target has room" {
@@ -87,8 +81,8 @@ test "with the README's scores the wrong way round, no bad item is accepted" {
   var moderator = Tuner.new(readme_policy, 1), world = random.new(1)
   for _ in 0..10 {
     for _ in 0..10_000 {
-      (truth, mean) = if world.chance(0.6) { (Verdict.accept, 0.7) } else { (Verdict.reject, 0.3) }
-      feed(edit moderator, 1, -(mean + 0.1 * world.normal()), truth)
+      (score, truth) = readme_item(edit world)
+      feed(edit moderator, 1, -score, truth)
     }
 
     report = moderator.retune()

@@ -2,8 +2,11 @@
 import bytes
 import codec
 import random
-import tuner { Cutoffs, DriftCheck, Errors, Policy, Report, Ticket, Tuner, Verdict }
-import ./helpers { all_audited, feed, feed_withdrawn, load, load_ticket, started, withdraw_all }
+import tuner { Cutoffs, DriftCheck, Errors, Policy, Report, Ticket, Tuner }
+import ./helpers {
+  all_audited, feed, feed_withdrawn, load, load_ticket, readme_item, readme_policy, started,
+  ticket_of, withdraw_all,
+}
 
 // Leaves 200 tickets at 0.9 unanswered until they're all overdue, and returns them.
 fn lose_tickets(edit moderator: Tuner) -> List<Ticket> {
@@ -162,21 +165,14 @@ test "a withdrawn ticket's item is in the forecast of the load, until it leaves 
   expect moderator.withdraw(lost[39]) fails :expired
 }
 
-// Returns the last report from 15 days of 10,000 items, in which 2% of the tickets are lost.
+// Returns the last report from 15 days of README.md's stream, in which 2% of the tickets are lost.
 fn run_with_losses(withdraws: Bool) -> Report {
-  policy = Policy {
-    accept_error_target: 0.01,
-    reject_error_target: 0.02,
-    capacity: 0.25,
-    priority: :error_targets,
-  }
-
+  policy = Policy { ..readme_policy, priority: :error_targets }
   var moderator = Tuner.new(policy, 1), world = random.new(2), report = moderator.retune()
   for _ in 0..15 {
     for _ in 0..10_000 {
-      (truth, mean) = if world.chance(0.6) { (Verdict.accept, 0.7) } else { (Verdict.reject, 0.3) }
-      :audit(_, ticket) | :review(ticket) =
-        moderator.submit(mean + 0.1 * world.normal()) else continue
+      (score, truth) = readme_item(edit world)
+      ticket = ticket_of(moderator.submit(score)) else continue
       if not world.chance(0.02) {
         moderator.record(ticket, truth)
       } else if withdraws {
