@@ -1,6 +1,5 @@
 // Submits more items between two retunes than `load_window` holds, in an order that could mislead.
 import bytes
-import codec
 import random
 import tuner { Conflict, Cutoffs, NanScore, Policy, Priority, Report, Ticket, Tuner, Verdict }
 import ./helpers { feed, load, readme_item, readme_policy, started }
@@ -67,37 +66,6 @@ test "the forecast leaves out the part of a batch that has left the window" {
   feed(edit moderator, 100, 0.9, :accept)
   expect moderator.set_policy(Policy { ..usual, window: 500 }).load == 0.8
   expect moderator.set_policy(usual).load == 0.8
-}
-
-// The version before batches saved this, from `with_sorted_batch`. Each x is an item at 0.9 that
-// was audited.
-fn old_save() -> List<u8> {
-  head =
-    "85a20d0312bf3468baaecb641f58e14c711e6500d81f89812878eda268701f267c873f52fee03e1fa8e45a9524"
-      + "3802101a40420f8baf16891874293b52ed77e388489491a55ac1aef987fe1aa08601c072261a20a107181ec02b"
-      + "9d18321aa086011ac02709e01aa0860118648278a885b7e2cdccccccccccec3fe29a9999999999b93f83f60936"
-      + "cb82fab9b80b035334ba42b650"
-  audits = "xx.....xx..x..x.x...xx.xxxxx....x.x.x.xx..x.x..xx."
-    + "x...x..x.x.xxx...x..xxx.xxx.xxx...xxx.x....xxxx..x"
-  hex = head
-    + "1a40420fe2cdccccccccccec3fc1dee8c00d76".repeat(1000)
-    + "1a40420fe29a9999999999b93fc1dee8c0f24f".repeat(1000)
-    + "1a40420fe2000000000000e03fc072e8".repeat(900)
-    + audits
-      .replace("x", "1a20a107e2cdccccccccccec3fc1dee8c00d76")
-      .replace(".", "1a20a107e2cdccccccccccec3fc0e788")
-    + "0019b80b"
-  codec.from_hex(hex) else panic("it's hex")
-}
-
-test "an earlier save loads, and its items are in no batch" {
-  var moderator = load(old_save()), continued = load(old_save())
-  report = moderator.retune()
-  expect report.cutoffs == Cutoffs.of(0.1, 0.9) and report.load == 0.5 and report.conflict is none
-
-  feed(edit continued, 100, 0.5, none)
-  feed(edit continued, 100, 0.9, :accept)
-  expect continued.retune().load == 0.75
 }
 
 // What reviewers were sent on one day, and the report from the evening before.

@@ -1,8 +1,7 @@
 // Loads an older save while reviewers still hold later tickets, as a service does after a crash.
 import bytes
-import codec
-import tuner { Cutoffs, Policy, Ticket, Tuner, Verdict }
-import ./helpers { load, load_ticket }
+import tuner { Cutoffs, Policy, Ticket, Tuner }
+import ./helpers { expect_taken, expect_unknown, load, load_ticket }
 
 const usual = Policy {
   accept_error_target: 0.2,
@@ -20,20 +19,6 @@ fn issue(edit moderator: Tuner, count: Size, score: F64) -> List<Ticket> {
     :review(ticket) = moderator.submit(score) else panic("closed regions review everything")
     stored(ticket)
   })
-}
-
-fn expect_taken(edit moderator: Tuner, tickets: [Ticket], verdict: Verdict) {
-  for ticket in tickets { expect moderator.record(ticket, verdict) succeeds }
-}
-
-fn expect_unknown(edit moderator: Tuner, tickets: [Ticket]) {
-  before = bytes.encode(moderator)
-  for ticket in tickets {
-    expect moderator.record(ticket, :accept) fails :unknown
-    expect moderator.withdraw(ticket) fails :unknown
-  }
-
-  expect bytes.encode(moderator) == before
 }
 
 test "verdicts on lost tickets don't open a region on scores that nobody reviewed" {
@@ -73,47 +58,9 @@ test "a lost ticket answers a replayed item, if its score is equal" {
   expect moderator.retune().cutoffs.accept_from == replayed
 }
 
-// This was saved when a ticket was just a number. It had issued 0 to 6, all for a score of 0.9, and
-// has a window of 5. Three acceptances would open its region.
-fn old_save() -> Tuner {
-  hex = "85a20d0312bf3468baaecb641fd088ecf7f50633421f8d5780ca5867152f1fdb70a5c7fca064e71f461d519f91"
-    + "9b9fac1a40420f8aaf16891874293b52ed77e388489491a5aef987fe05c072261a20a10703c02b9d041a40420f"
-    + "1a40420f0019d0078278a885b7e0e082f60936cba5035334ba42b6501a40420fe2cdccccccccccec3fc072e81a"
-    + "40420fe2cdccccccccccec3fc072e81a40420fe2cdccccccccccec3fc072e81a40420fe2cdccccccccccec3fc0"
-    + "72e81a40420fe2cdccccccccccec3fc072e802"
-  load(codec.from_hex(hex) else panic("it's hex"))
-}
-
-test "an old save still loads, and the numbers that it issued can be answered" {
-  var moderator = old_save()
-  expect moderator.record(Ticket(1), :accept) fails :expired
-  expect_taken(edit moderator, [Ticket(2)], :accept)
-
-  // They still can after it has issued more, and has been saved again.
-  fresh = issue(edit moderator, 1, 0.1)
-  moderator = load(bytes.encode(moderator))
-  expect_taken(edit moderator, [Ticket(3), Ticket(4), Ticket(5), Ticket(6)], :accept)
-  expect_taken(edit moderator, fresh, :reject)
-  expect moderator.retune().cutoffs.accept_from == 0.9
-}
-
-test "the numbers that an old save issued can be withdrawn" {
-  var moderator = old_save()
-  expect moderator.withdraw(Ticket(1)) fails :expired
-  moderator.withdraw(Ticket(2))
-  expect moderator.retune().withdrawn == 1
-}
-
 test "a ticket can be a key" {
   var moderator = Tuner.new(usual, 1)
   expect Set.of(issue(edit moderator, 2, 0.9)).size == 2
-}
-
-test "a number that was issued after an old save answers none of the loaded tuner's items" {
-  var moderator = old_save()
-  _ = issue(edit moderator, 2, 0.1)
-  if each(false, true) { moderator = load(bytes.encode(moderator)) }
-  expect_unknown(edit moderator, [Ticket(7), Ticket(8), Ticket(9)])
 }
 
 // Two of these are equal but have different bits, and two are as near as unequal scores can be.

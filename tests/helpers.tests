@@ -13,6 +13,9 @@ pub const all_audited = Policy {
   patience: 50,
 }
 
+// The same, but it checks for drift, and none of a short test's tickets goes overdue.
+pub const watchful = Policy { ..all_audited, patience: 10_000, recent_window: 200 }
+
 // The policy in README.md's example.
 pub const readme_policy = Policy {
   accept_error_target: 0.01,
@@ -88,6 +91,23 @@ pub fn started(policy: Policy = all_audited, seed: Int = 1) -> Tuner {
   moderator
 }
 
+// Leaves 200 tickets at 0.9 unanswered until they're all overdue, and returns them.
+pub fn lose_tickets(edit moderator: Tuner) -> List<Ticket> {
+  lost = feed(edit moderator, 200, 0.9, none)
+  feed(edit moderator, 100, 0.1, :reject)
+  lost
+}
+
+// Makes the start. Then this many of 200 more items at 0.9 are rejected, and the rest are accepted.
+// Returns the tuner, and all the tickets that it has issued.
+pub fn gone_bad(wrong: Size, policy: Policy = watchful) -> (Tuner, List<Ticket>) {
+  var moderator = Tuner.new(policy, 1)
+  var tickets = make_start(edit moderator)
+  tickets += feed(edit moderator, 200 - wrong, 0.9, :accept)
+  tickets += feed(edit moderator, wrong, 0.9, :reject)
+  (moderator, tickets)
+}
+
 // Returns a tuner whose regions are closed, and whose tickets all have this score. Each row is a
 // number of tickets, the chance that they were sent with, and their verdict.
 pub fn with_weighted_tickets(score: F64, rows: [(Size, Share, Verdict)]) -> Tuner {
@@ -120,4 +140,26 @@ pub fn load(saved: [u8]) -> Tuner {
 
 pub fn load_ticket(stored: [u8]) -> Ticket {
   bytes.try_decode<Ticket>(stored) else panic("it's a whole ticket")
+}
+
+pub fn expect_taken(edit moderator: Tuner, tickets: [Ticket], verdict: Verdict) {
+  for ticket in tickets { expect moderator.record(ticket, verdict) succeeds }
+}
+
+// Expects that these tickets can't be answered or withdrawn, and that trying changes nothing.
+pub fn expect_unknown(edit moderator: Tuner, tickets: [Ticket]) {
+  before = bytes.encode(moderator)
+  for ticket in tickets {
+    expect moderator.record(ticket, :accept) fails :unknown
+    expect moderator.withdraw(ticket) fails :unknown
+  }
+
+  expect bytes.encode(moderator) == before
+}
+
+// Expects that this many of the first tickets have expired, and that the rest can be answered.
+pub fn expect_expired(moderator: Tuner, tickets: [Ticket], count: Size) {
+  var tried = copy moderator
+  for ticket in tickets[..count] { expect tried.record(ticket, :accept) fails :expired }
+  for ticket in tickets[count..] { expect tried.record(ticket, :accept) succeeds }
 }

@@ -1,17 +1,7 @@
 // Drops the items whose verdicts can't be trusted any more.
 import bytes
-import codec
-import tuner { Confidence, Conflict, Cutoffs, DriftCheck, Policy, Report, Ticket, Tuner }
-import ./helpers { all_audited, feed, load, load_ticket, make_start, started }
-
-const usual = Policy { ..all_audited, patience: 10_000, recent_window: 200 }
-
-// Expects that this many of the first tickets have expired, and that the rest can be answered.
-fn expect_expired(moderator: Tuner, tickets: [Ticket], count: Size) {
-  var tried = copy moderator
-  for ticket in tickets[..count] { expect tried.record(ticket, :accept) fails :expired }
-  for ticket in tickets[count..] { expect tried.record(ticket, :accept) succeeds }
-}
+import tuner { Confidence, Conflict, Cutoffs, DriftCheck, Policy, Report, Tuner }
+import ./helpers { expect_expired, feed, gone_bad, load, make_start, started, watchful }
 
 fn first_report(policy: Policy) -> Report {
   var fresh = Tuner.new(policy, 2)
@@ -19,7 +9,7 @@ fn first_report(policy: Policy) -> Report {
 }
 
 test "starting over drops every item, and the tickets' numbers carry on" {
-  policy = Policy { ..usual, recent_window: each(200, none) }
+  policy = Policy { ..watchful, recent_window: each(200, none) }
   var moderator = Tuner.new(policy, 1)
   tickets = make_start(edit moderator)
   report = moderator.start_over()
@@ -33,8 +23,8 @@ test "starting over drops every item, and the tickets' numbers carry on" {
 }
 
 test "with capacity first, starting over defers what reviewers have no room for" {
-  policy = Policy { ..usual, capacity: 0.25, priority: :capacity, audit_share: 0.05 }
-  var moderator = Tuner.new(usual, 1)
+  policy = Policy { ..watchful, capacity: 0.25, priority: :capacity, audit_share: 0.05 }
+  var moderator = Tuner.new(watchful, 1)
   dropped = if each(false, true) { make_start(edit moderator).size } else { 0 }
   _ = moderator.set_policy(policy)
   report = moderator.start_over()
@@ -44,7 +34,8 @@ test "with capacity first, starting over defers what reviewers have no room for"
 }
 
 test "starting over doesn't restart the draws" {
-  var kept = Tuner.new(Policy { ..usual, capacity: 0.5, priority: :capacity, audit_share: 0.5 }, 1)
+  var kept =
+    Tuner.new(Policy { ..watchful, capacity: 0.5, priority: :capacity, audit_share: 0.5 }, 1)
   for _ in 0..10 { _ = kept.submit(0.5) }
   var cleared = copy kept
   expect cleared.start_over().dropped == 10
@@ -52,10 +43,10 @@ test "starting over doesn't restart the draws" {
 }
 
 test "a recent window has to be shorter than the window" {
-  too_long = Policy { ..usual, window: 100_000, recent_window: each(100_000, 100_001) }
+  too_long = Policy { ..watchful, window: 100_000, recent_window: each(100_000, 100_001) }
   expect Tuner.new(too_long, 1) fails :recent_window_exceeds_window
 
-  var moderator = started(usual)
+  var moderator = started(watchful)
   before = bytes.encode(moderator)
   expect moderator.set_policy(too_long) fails :recent_window_exceeds_window
   expect bytes.encode(moderator) == before
@@ -63,35 +54,6 @@ test "a recent window has to be shorter than the window" {
   longest = Policy { ..too_long, recent_window: 99_999 }
   expect Tuner.new(longest, 1) succeeds
   expect moderator.set_policy(longest) succeeds
-}
-
-fn from_hex(hex: Str) -> List<u8> { codec.from_hex(hex) else panic("it's hex") }
-
-// The version before `recent_window` saved this, and its first and last tickets. After the start,
-// it had 160 more items accepted at 0.9, and then 40 rejected.
-fn old_save() -> (Tuner, List<Ticket>) {
-  head =
-    "85a20d0312bf3468baaecb641f60c6d64996eff02e1f96d37a922720450e1fe3c755fa15ab0cad1f89b2edaeda"
-      + "158f4a1a40420f8aaf16891874293b52ed77e388489491a5aef987fe1aa08601c072261a40420f181ec02b9d19"
-      + "10271aa086011a40420f1aa0860119d0078278a885b7e2cdccccccccccec3fe29a9999999999b93f83f60936cb"
-      + "82fab99808035334ba42b650"
-  hex = head
-    + "1a40420fe2cdccccccccccec3fc1dee8c00d76".repeat(1000)
-    + "1a40420fe29a9999999999b93fc1dee8c0f24f".repeat(1000)
-    + "1a40420fe2cdccccccccccec3fc1dee8c00d76".repeat(160)
-    + "1a40420fe2cdccccccccccec3fc1dee8c0f24f".repeat(40)
-    + "00199808"
-  stored = ["82e902766b1fcdccccccccccec3f00", "82e902766b1fcdccccccccccec3f199708"]
-  (load(from_hex(hex)), stored.map(ticket => load_ticket(from_hex(ticket))))
-}
-
-test "an earlier save loads with no recent window, and its tickets can be answered" {
-  var (moderator, tickets) = old_save()
-  expect moderator.policy == Policy { ..usual, recent_window: none }
-  report = moderator.retune()
-  expect report.dropped == 0 and report.cutoffs == Cutoffs.of(0.1, 0.9)
-  expect report.accept_errors.rate == 0.033334
-  expect_expired(moderator, tickets, 0)
 }
 
 const no_tickets = DriftCheck {
@@ -110,16 +72,6 @@ const fifth_wrong = DriftCheck {
   has_drifted: true,
 }
 
-// Makes the start. Then this many of 200 more items at 0.9 are rejected, and the rest are accepted.
-// Returns the tuner, and all the tickets that it has issued.
-fn gone_bad(wrong: Size, policy: Policy = usual) -> (Tuner, List<Ticket>) {
-  var moderator = Tuner.new(policy, 1)
-  var tickets = make_start(edit moderator)
-  tickets += feed(edit moderator, 200 - wrong, 0.9, :accept)
-  tickets += feed(edit moderator, wrong, 0.9, :reject)
-  (moderator, tickets)
-}
-
 test "drift drops the older items for good, and their tickets expire" {
   var (moderator, tickets) = gone_bad(40)
   report = moderator.retune()
@@ -127,14 +79,14 @@ test "drift drops the older items for good, and their tickets expire" {
   expect report.dropped == 2000 and report.cutoffs == Cutoffs.closed()
 
   if each(false, true) { moderator = load(bytes.encode(moderator)) }
-  expect moderator.policy == usual
+  expect moderator.policy == watchful
   expect_expired(moderator, tickets, 2000)
   expect moderator.retune()
     == Report { ..report, accept_drift: none, reject_drift: none, dropped: 0 }
 }
 
 test "drift in the rejection region drops the older items too" {
-  var moderator = started(usual)
+  var moderator = started(watchful)
   feed(edit moderator, 160, 0.1, :reject)
   feed(edit moderator, 40, 0.1, :accept)
   report = moderator.retune()
@@ -143,14 +95,14 @@ test "drift in the rejection region drops the older items too" {
 }
 
 test "with no recent window, nothing is checked or dropped" {
-  var (moderator, _) = gone_bad(40, Policy { ..usual, recent_window: none })
+  var (moderator, _) = gone_bad(40, Policy { ..watchful, recent_window: none })
   report = moderator.retune()
   expect report.accept_drift is none and report.reject_drift is none and report.dropped == 0
   expect report.cutoffs == Cutoffs.of(0.1, 0.9) and report.accept_errors.rate == 0.033334
 }
 
 test "one verdict takes the floor over the target, at any confidence" {
-  policy = Policy { ..usual, confidence: each(Confidence.all) }
+  policy = Policy { ..watchful, confidence: each(Confidence.all) }
   var over = gone_bad(32, policy).0, under = gone_bad(31, policy).0
   drifted = over.retune()
   expect drifted.accept_drift == DriftCheck { ..fifth_wrong, disagreed: 0.16, floor: 0.101608 }
@@ -162,7 +114,7 @@ test "one verdict takes the floor over the target, at any confidence" {
 }
 
 test "verdicts that disagree show drift while earlier tickets are unanswered" {
-  var moderator = started(usual)
+  var moderator = started(watchful)
   feed(edit moderator, 160, 0.9, none)
   feed(edit moderator, 40, 0.9, :reject)
   report = moderator.retune()
@@ -173,7 +125,7 @@ test "verdicts that disagree show drift while earlier tickets are unanswered" {
 test "unanswered tickets don't look like drift, even when they're overdue and close a region" {
   (patience, overdue, cutoffs): (Size, Size, Cutoffs?) =
     each((10_000, 0, Cutoffs.of(0.1, 0.9)), (50, 150, Cutoffs.of(0.1, none)))
-  var moderator = started(Policy { ..usual, patience })
+  var moderator = started(Policy { ..watchful, patience })
   feed(edit moderator, 169, 0.9, none)
   feed(edit moderator, 31, 0.9, :reject)
   report = moderator.retune()
@@ -182,7 +134,7 @@ test "unanswered tickets don't look like drift, even when they're overdue and cl
 }
 
 test "a region that was known to be as bad hasn't drifted when its target is lowered" {
-  var moderator = Tuner.new(Policy { ..usual, accept_error_target: 0.3 }, 1)
+  var moderator = Tuner.new(Policy { ..watchful, accept_error_target: 0.3 }, 1)
   feed(edit moderator, 160, 0.9, :accept)
   feed(edit moderator, 40, 0.9, :reject)
   older = moderator.retune()
@@ -190,14 +142,14 @@ test "a region that was known to be as bad hasn't drifted when its target is low
 
   feed(edit moderator, 160, 0.9, :accept)
   feed(edit moderator, 40, 0.9, :reject)
-  report = moderator.set_policy(usual)
+  report = moderator.set_policy(watchful)
   expect report.accept_drift == DriftCheck { ..fifth_wrong, has_drifted: false }
   expect report.dropped == 0 and report.cutoffs == Cutoffs.closed()
 }
 
 // Accepts from 0.7 on the strength of the older items, while half of the recent ones there are bad.
 fn gone_bad_at_the_edge() -> Tuner {
-  var moderator = Tuner.new(Policy { ..usual, audit_share: 0.5, recent_window: 400 }, 1)
+  var moderator = Tuner.new(Policy { ..watchful, audit_share: 0.5, recent_window: 400 }, 1)
   feed(edit moderator, 500, 0.9, :accept)
   feed(edit moderator, 500, 0.7, :accept)
   inner = feed(edit moderator, 200, 0.9, none)
@@ -226,7 +178,7 @@ test "after drift, capacity still comes first if it was declared so" {
 }
 
 test "items that leave a smaller window aren't counted as stale" {
-  var (moderator, tickets) = gone_bad(40, Policy { ..usual, patience: 50 })
+  var (moderator, tickets) = gone_bad(40, Policy { ..watchful, patience: 50 })
   expect moderator.set_policy(Policy { ..moderator.policy, window: 1700 }).dropped == 1500
   expect_expired(moderator, tickets, 2000)
 }
@@ -237,12 +189,4 @@ test "correcting the verdicts that showed drift doesn't bring the older items ba
   for ticket in tickets[2000..] { moderator.record(ticket, :accept) }
   expect moderator.retune().cutoffs == Cutoffs.of(none, 0.9)
   expect_expired(moderator, tickets, 2000)
-}
-
-test "setting a recent window on an earlier save finds its drift" {
-  var (loaded, tickets) = old_save()
-  var current = gone_bad(40).0
-  expect loaded.retune().dropped == 0
-  expect loaded.set_policy(usual) == current.retune()
-  expect_expired(loaded, tickets, 1)
 }

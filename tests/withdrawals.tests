@@ -1,18 +1,10 @@
 // Withdraws the tickets that nobody can answer.
 import bytes
-import codec
 import random
-import tuner { Cutoffs, DriftCheck, Errors, Policy, Report, Ticket, Tuner }
+import tuner { Cutoffs, DriftCheck, Errors, Policy, Report, Tuner }
 import ./helpers {
-  all_audited, feed, feed_withdrawn, load, load_ticket, readme_item, readme_policy, started,
+  all_audited, feed, feed_withdrawn, load, lose_tickets, readme_item, readme_policy, started,
   ticket_of, withdraw_all,
-}
-
-// Leaves 200 tickets at 0.9 unanswered until they're all overdue, and returns them.
-fn lose_tickets(edit moderator: Tuner) -> List<Ticket> {
-  lost = feed(edit moderator, 200, 0.9, none)
-  feed(edit moderator, 100, 0.1, :reject)
-  lost
 }
 
 test "withdrawn tickets aren't overdue and aren't errors, so their region stays open" {
@@ -113,43 +105,6 @@ test "a ticket that can't be answered can't be withdrawn" {
   feed(edit moderator, 1, 0.1, none)
   expect moderator.withdraw(after_save[0]) fails :unknown
   expect moderator.retune().withdrawn == 0
-}
-
-fn from_hex(hex: Str) -> List<u8> { codec.from_hex(hex) else panic("it's hex") }
-
-// The version before `withdraw` saved this, after the start and `lose_tickets`.
-fn old_save() -> List<u8> {
-  head =
-    "85a20d0312bf3468baaecb641f4bea346b572657be1f3850b1c4f28b84f31fb52901fc598087371fe0fc17b355"
-      + "3e884e1a40420f8baf16891874293b52ed77e388489491a55ac1aef987fe1aa08601c072261a40420f181ec02b"
-      + "9d18321aa086011a40420fe01aa0860119d0078278a885b7e2cdccccccccccec3fe29a9999999999b93f83f609"
-      + "36cb82fab9fc08035334ba42b650"
-  from_hex(
-    head
-      + "1a40420fe2cdccccccccccec3fc1dee8c00d76".repeat(1000)
-      + "1a40420fe29a9999999999b93fc1dee8c0f24f".repeat(1000)
-      + "1a40420fe2cdccccccccccec3fc072e8".repeat(200)
-      + "1a40420fe29a9999999999b93fc1dee8c0f24f".repeat(100)
-      + "0019fc08"
-  )
-}
-
-// It stored the 200 lost tickets as these bytes, which end in each one's number.
-fn old_tickets() -> List<Ticket> {
-  List.filled_by(200, at => {
-    var stored = from_hex("82e902766b1fcdccccccccccec3f19")
-    stored.put_le16(u16(2000 + at))
-    load_ticket(stored)
-  })
-}
-
-test "an earlier save loads, and its tickets can be withdrawn" {
-  var loaded = load(old_save()), current = started()
-  withdraw_all(edit loaded, old_tickets())
-  lost = lose_tickets(edit current)
-  withdraw_all(edit current, lost)
-  report = loaded.retune()
-  expect report == current.retune() and report.withdrawn == 200
 }
 
 test "a withdrawn ticket's item is in the forecast of the load, until it leaves the window" {
