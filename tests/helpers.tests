@@ -16,6 +16,17 @@ pub const all_audited = Policy {
 // The same, but it checks for drift, and none of a short test's tickets goes overdue.
 pub const watchful = Policy { ..all_audited, patience: 10_000, recent_window: 200 }
 
+// One automatic decision in five gets a ticket, and the window is short enough to fill.
+pub const fifth_audited = Policy {
+  accept_error_target: 0.05,
+  reject_error_target: 0.05,
+  capacity: 1,
+  priority: :error_targets,
+  audit_share: 0.2,
+  window: 4000,
+  patience: 100,
+}
+
 // The policy in README.md's example.
 pub const readme_policy = Policy {
   accept_error_target: 0.01,

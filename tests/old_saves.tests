@@ -123,7 +123,7 @@ test "an earlier save loads, and its tickets can be withdrawn" {
   expect report == current.retune() and report.withdrawn == 200
 }
 
-// The version before batches saved this, from `with_sorted_batch` in batches.tests. Each x is an
+// The version before batches saved this, from `with_sorted_batch` in forecast.tests. Each x is an
 // item at 0.9 that was audited.
 fn save_before_batches() -> List<u8> {
   head =

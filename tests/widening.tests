@@ -2,8 +2,51 @@
 import random
 import tuner { Cutoffs, Policy, Share, Tuner, Verdict }
 import ./helpers {
-  all_audited, feed, feed_tickets, feed_withdrawn, heavier, lighter, readme_item, readme_policy,
-  started, with_weighted_tickets,
+  all_audited, feed, feed_tickets, feed_withdrawn, fifth_audited, heavier, lighter, readme_item,
+  readme_policy, started, with_weighted_tickets,
+}
+
+// Returns a tuner that accepts from 0.9, with plenty of room left in its target. Its next step
+// takes 30 agreeing verdicts. It has some at 0.89, and a stray one at 0.1.
+fn with_stray_verdict(near: Int = 29) -> Tuner {
+  var moderator = Tuner.new(Policy { ..fifth_audited, reject_error_target: 0 }, 1)
+  feed(edit moderator, 2000, 0.9, :accept)
+  expect moderator.retune().cutoffs.accept_from == 0.9
+  feed(edit moderator, near, 0.89, :accept)
+  feed(edit moderator, 1, 0.1, :accept)
+  moderator
+}
+
+test "a stray verdict doesn't carry a region past scores that reviewers rejected" {
+  var moderator = with_stray_verdict(near: each(29, 28))
+  feed(edit moderator, each(2, 60, 120), 0.3, :reject)
+  expect moderator.retune().cutoffs.accept_from == 0.9
+}
+
+test "a stray verdict doesn't carry a region past scores that reviewers haven't answered" {
+  var moderator = with_stray_verdict()
+  feed(edit moderator, 30, 0.3, none)
+  expect moderator.retune().cutoffs.accept_from == 0.9
+}
+
+test "a stray verdict doesn't carry a region past scores whose tickets were withdrawn" {
+  var moderator = with_stray_verdict(near: each(29, 28))
+  feed_withdrawn(edit moderator, 30, 0.3)
+  expect moderator.retune().cutoffs.accept_from == 0.9
+}
+
+test "with capacity first, scores that reviewers rejected are deferred, and not accepted" {
+  var moderator = with_stray_verdict()
+  feed(edit moderator, 1000, 0.3, :reject)
+  report = moderator.set_policy(Policy { ..moderator.policy, capacity: 0.3, priority: :capacity })
+  expect report.cutoffs.accept_from == 0.9 and report.review_chance < 1 and report.load <= 0.3
+}
+
+// README.md gives this case, under "Where the proofs stop".
+test "a step with enough verdicts can cross scores that no ticket has had" {
+  (near, cutoff) = each((29, 0.1), (28, 0.9))
+  var moderator = with_stray_verdict(near)
+  expect moderator.retune().cutoffs.accept_from == cutoff
 }
 
 test "a region doesn't cross scores that reviewers all rejected, though its target has room" {

@@ -1,8 +1,12 @@
-// Submits more items between two retunes than `load_window` holds, in an order that could mislead.
+// Checks which items the load is forecast from, even when a batch is larger than `load_window` and
+// comes in an order that could mislead.
 import bytes
 import random
-import tuner { Conflict, Cutoffs, NanScore, Policy, Priority, Report, Ticket, Tuner, Verdict }
-import ./helpers { feed, load, readme_item, readme_policy, started }
+import tuner {
+  Conflict, Cutoffs, NanScore, Policy, Priority, Report, Ticket, Tuner, Verdict,
+  with_doubtful_items,
+}
+import ./helpers { feed, fifth_audited, load, readme_item, readme_policy, started }
 
 const usual = Policy {
   accept_error_target: 0.1,
@@ -12,6 +16,17 @@ const usual = Policy {
   audit_share: 0.5,
   load_window: 100,
   patience: 50,
+}
+
+test "the load follows the latest scores, and not the whole window" {
+  var moderator = with_doubtful_items(Policy { ..fifth_audited, capacity: 0.6, load_window: 100 })
+
+  // The first batch is the whole window.
+  expect moderator.retune().load == 0.52
+  feed(edit moderator, 100, 0.1, :reject)
+  expect moderator.retune().load == 0.2
+  feed(edit moderator, 75, 0.5, none)
+  expect moderator.retune().conflict == Conflict { needed: 0.8, available: 0.6 }
 }
 
 // Has opened both regions, and has since been given 900 doubtful items and then 100 good ones.

@@ -1,7 +1,10 @@
-// Loads an older save while reviewers still hold later tickets, as a service does after a crash.
+// Saves and loads a tuner. Some tests load an older save while reviewers still hold later tickets,
+// as a service does after a crash.
 import bytes
 import tuner { Cutoffs, Policy, Ticket, Tuner }
-import ./helpers { expect_taken, expect_unknown, load, load_ticket }
+import ./helpers {
+  expect_taken, expect_unknown, feed, fifth_audited, load, load_ticket, started, ticket_of,
+}
 
 const usual = Policy {
   accept_error_target: 0.2,
@@ -19,6 +22,45 @@ fn issue(edit moderator: Tuner, count: Size, score: F64) -> List<Ticket> {
     :review(ticket) = moderator.submit(score) else panic("closed regions review everything")
     stored(ticket)
   })
+}
+
+test "a saved tuner carries on as the original does" {
+  var original = started(fifth_audited)
+  ticket = ticket_of(original.submit(0.5)) else panic("0.5 is reviewed")
+  var restored = load(bytes.encode(original))
+  original.record(ticket, :accept)
+  restored.record(ticket, :accept)
+  for _ in 0..200 { expect restored.submit(0.9) == original.submit(0.9) }
+  expect restored.retune() == original.retune()
+}
+
+test "a damaged save is refused, or gives a tuner that still works" {
+  var small = Tuner.new(
+    Policy {
+      ..fifth_audited,
+      accept_error_target: 1,
+      reject_error_target: 1,
+      min_verdicts: 2,
+      window: 8,
+      patience: 2,
+    },
+    1,
+  )
+  feed(edit small, 5, 0.9, :accept)
+  feed(edit small, 5, 0.1, :reject)
+  _ = small.retune()
+  expect small.cutoffs == Cutoffs.of(0.1, 0.9)
+  saved = bytes.encode(small)
+  for at in 0..saved.size {
+    expect bytes.try_decode<Tuner>(saved[..at]) is none
+    for byte in [u8(0), 1, 0x7f, 0xff] {
+      var damaged = copy saved
+      damaged[at] = byte
+      var loaded = bytes.try_decode<Tuner>(damaged) else continue
+      feed(edit loaded, 3, 0.5, :accept)
+      expect loaded.retune().load > 0
+    }
+  }
 }
 
 test "verdicts on lost tickets don't open a region on scores that nobody reviewed" {

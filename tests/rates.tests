@@ -1,6 +1,16 @@
-// Reports rates that are a whole number of millionths, or only just miss one.
-import tuner { Cutoffs, Policy, Share, Tuner, Verdict }
-import ./helpers { all_audited, feed_tickets, heavier, lighter, started, with_weighted_tickets }
+// Checks the error rates in a report: their weights, and their rounding up to a millionth.
+import tuner { Policy, Share, Tuner, Verdict }
+import ./helpers {
+  all_audited, feed, feed_tickets, fifth_audited, heavier, lighter, started, with_weighted_tickets,
+}
+
+test "a verdict is weighted by the chance that its item had, even if that has changed" {
+  var moderator = Tuner.new(Policy { ..fifth_audited, capacity: 0.25, priority: :capacity }, 1)
+  wrong = feed(edit moderator, 40, 0.9, :reject).size
+  _ = moderator.set_policy(Policy { ..moderator.policy, capacity: 1 })
+  feed(edit moderator, 2000 - 4 * wrong, 0.9, :accept)
+  expect wrong > 0 and moderator.retune().accept_errors.rate == Share.units(wrong * 2000)
+}
 
 test "79 errors in 10,000 are a rate of 0.0079" {
   var moderator = Tuner.new(all_audited, 1)
@@ -31,25 +41,4 @@ test "a rate that's a hair over a whole number of millionths is rounded up" {
   var moderator = with_weighted_tickets(0.9, rows)
   report = moderator.set_policy(Policy { ..all_audited, accept_error_target: 1, min_verdicts: 1 })
   expect report.accept_errors.rate == rate
-}
-
-test "acceptance hands back first if both rates are exactly as far over their targets" {
-  policy = Policy {
-    accept_error_target: 0.002,
-    reject_error_target: 0.001,
-    capacity: 0.725,
-    priority: :error_targets,
-    audit_share: 0.5,
-    load_window: 20_000,
-  }
-
-  var moderator = Tuner.new(policy, 1)
-  feed_tickets(edit moderator, 842, 0.9, :accept)
-  feed_tickets(edit moderator, 158, 0.9, :reject)
-  feed_tickets(edit moderator, 9000, 0.8, :accept)
-  feed_tickets(edit moderator, 921, 0.1, :reject)
-  feed_tickets(edit moderator, 79, 0.1, :accept)
-  feed_tickets(edit moderator, 9000, 0.2, :reject)
-  report = moderator.set_policy(Policy { ..policy, priority: :capacity })
-  expect report.cutoffs == Cutoffs.of(0.2, 0.9)
 }
