@@ -136,6 +136,17 @@ test "a contested score goes to the side that's right about it" {
   expect tuner.retune().conflict is none and tuner.cutoffs == Cutoffs.of(edges.0, edges.1)
 }
 
+// Above, the losing side has too few verdicts to widen into 0.5, so there's only one choice. Here
+// acceptance holds it already, which needs no backing, and only the right decisions settle it.
+test "a score that one region holds goes to the other once that's right about it more often" {
+  (bad, cutoffs) = each((41, Cutoffs.of(0.5, 0.9)), (39, Cutoffs.of(0.1, 0.5)))
+  var tuner = started()
+  feed(edit tuner, 40, 0.5, :accept)
+  expect tuner.retune().cutoffs == Cutoffs.of(0.1, 0.5)
+  feed(edit tuner, bad, 0.5, :reject)
+  expect tuner.retune().cutoffs == cutoffs
+}
+
 test "there's no conflict if a less accurate pair is on target and fits" {
   // No item at 0.4 was audited, so that can't be a cutoff. They're automatic only if 0.5 is still
   // rejected.

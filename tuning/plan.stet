@@ -410,6 +410,14 @@ fn options_for(
     option.error_bound == bound_on(side, option.cutoff, observations, policy)
   }
 
+  // Pairs are ranked by this weight, so an error must add nothing to it.
+  claim every option in result {
+    identical(
+      option.right_weight,
+      tally_within(side, option.cutoff, in_order(side, observations)).right_weight,
+    )
+  }
+
   prove every narrow: Score? {
     every wide: Score? {
       if not widens(side, wide, narrow) {
