@@ -20,6 +20,16 @@ test "a bad policy, score or ticket is refused" {
   expect tuner.record(ticket, :accept) fails :expired
 }
 
+test "each refusal says what's wrong" {
+  expect "{PolicyError.no_audits}" == "audit_share must be more than 0"
+  expect "{PolicyError.audits_exceed_capacity}" == "audit_share must not be more than capacity"
+  expect "{PolicyError.patience_exceeds_window}" == "patience must be less than window"
+  expect "{PolicyError.recent_window_exceeds_window}" == "recent_window must be less than window"
+  expect "{TicketError.unknown}" == "the tuner didn't issue this ticket"
+  expect "{TicketError.expired}" == "the ticket's item has left the tuner's window"
+  expect "{NanScore {}}" == "the score is NaN"
+}
+
 test "verdicts open both regions, and a share of their decisions is audited" {
   var tuner = started(fifth_audited)
   expect tuner.cutoffs == Cutoffs.of(0.1, 0.9)

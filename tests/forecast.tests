@@ -61,6 +61,18 @@ test "with capacity first, the chance of review is what the whole batch can affo
   expect moderator.policy.load_window == 100
 }
 
+test "deferred items are part of their batch" {
+  var moderator = started(Policy { ..usual, capacity: 1 }, seed: each(1, 2, 3))
+  feed(edit moderator, 100, 0.5, none)
+  expect moderator.set_policy(Policy { ..usual, priority: :capacity }).review_chance == 0.6
+
+  expect feed(edit moderator, 900, 0.5, none).size < 900
+  feed(edit moderator, 100, 0.9, :accept)
+  report = moderator.retune()
+  expect report.cutoffs == Cutoffs.of(0.1, 0.9) and report.review_chance == 0.611111
+  expect report.conflict?.needed == 0.95
+}
+
 test "a policy change ends a batch" {
   var moderator = with_sorted_batch()
   _ = moderator.set_policy(usual)

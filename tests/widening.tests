@@ -3,7 +3,7 @@ import random
 import tuner { Cutoffs, Policy, Share, Tuner, Verdict }
 import ./helpers {
   all_audited, feed, feed_tickets, feed_withdrawn, fifth_audited, heavier, lighter, readme_item,
-  readme_policy, started, with_weighted_tickets,
+  readme_policy, started, with_weighted_tickets, withdraw_all,
 }
 
 // Returns a tuner that accepts from 0.9, with plenty of room left in its target. Its next step
@@ -102,6 +102,37 @@ test "overdue tickets stop a region as disagreeing verdicts do" {
   expect report.overdue == lost and report.cutoffs.accept_from == cutoff
 }
 
+test "withdrawing one of 30 overdue tickets lets a region cross the rest" {
+  var moderator = started()
+  lost = feed(edit moderator, 30, 0.8, none)
+  feed(edit moderator, 60, 0.7, :accept)
+  stopped = moderator.retune()
+  expect stopped.cutoffs == Cutoffs.of(0.1, 0.9) and stopped.overdue == 30
+
+  moderator.withdraw(lost[0])
+  report = moderator.retune()
+  expect report.cutoffs == Cutoffs.of(0.1, 0.7) and report.overdue == 29 and report.withdrawn == 1
+}
+
+test "the lead of 30 errors doesn't follow min_verdicts" {
+  (min_verdicts, wrong, cutoff): (Size, Size, F64) = each((5, 29, 0.7), (60, 30, 0.9))
+  var moderator = started(Policy { ..all_audited, min_verdicts })
+  feed(edit moderator, wrong, 0.8, :reject)
+  feed(edit moderator, 60, 0.7, :accept)
+  expect moderator.retune().cutoffs.accept_from == cutoff
+}
+
+test "30 errors at the safest score keep a region closed, until one is corrected" {
+  var moderator = Tuner.new(all_audited, 1)
+  rejected = feed(edit moderator, 30, 0.99, :reject)
+  feed(edit moderator, 1000, 0.9, :accept)
+  expect moderator.retune().cutoffs == Cutoffs.closed()
+
+  moderator.record(rejected[0], :accept)
+  report = moderator.retune()
+  expect report.cutoffs.accept_from == 0.9 and report.accept_errors.rate == 0.028156
+}
+
 test "a held verdict neither adds to the errors' lead nor takes from it" {
   (wrong, cutoff) = each((30, 0.9), (29, 0.7))
   var moderator = started()
@@ -149,6 +180,21 @@ test "a region widens if half of the tickets agree, counting the withdrawn ones"
   feed_withdrawn(edit moderator, withdrawn, 0.5)
   feed(edit moderator, 100, 0.5, :accept)
   expect moderator.retune().cutoffs.accept_from == cutoff
+}
+
+test "a withdrawn ticket counts against a widening until it leaves the window" {
+  var moderator = started(Policy { ..all_audited, window: 3000 })
+  lost = feed(edit moderator, 101, 0.5, none)
+  feed(edit moderator, 100, 0.5, :accept)
+  withdraw_all(edit moderator, lost)
+  feed(edit moderator, 1400, 0.1, :reject)
+  feed(edit moderator, 1399, 0.9, :accept)
+  stopped = moderator.retune()
+  expect stopped.cutoffs == Cutoffs.of(0.1, 0.9) and stopped.withdrawn == 101
+
+  feed(edit moderator, 1, 0.9, :accept)
+  report = moderator.retune()
+  expect report.cutoffs == Cutoffs.of(0.1, 0.5) and report.withdrawn == 100
 }
 
 test "withdrawn tickets aren't errors, so they don't make a range bad" {
