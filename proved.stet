@@ -1,7 +1,12 @@
-// Rules about several calls. This file is only here for its proofs, and users can't import it.
+// Rules about several calls or histories. This file is only here for its proofs, and users can't
+// import it.
 
-import ./tuner { Policy, Report, Score, Ticket, TicketError, Tuner, Verdict }
-import ./tuning/plan
+import ./tuner { Policy, Report, Score, Share, Ticket, TicketError, Tuner, Verdict }
+import ./tuning/candidates { in_order, tally_ignores_withdrawn, tally_within }
+import ./tuning/evidence { evidence_in, rate_ignores_withdrawn, withdrawn_is_never_sent }
+import ./tuning/history { Item }
+import ./tuning/plan_rules { describes, is_rate_at }
+import ./tuning/tally { Tally }
 
 // A reviewer's verdict on one score never counts for an item with another. The tuner that's given
 // the verdict can be in any state at all, so this covers one that was loaded from an older save.
@@ -29,6 +34,36 @@ pub fn withdraw_or_record(
   errors
 }
 
+// A region's rate and bound are what they would be if a withdrawn ticket's item had never been
+// sent.
+pub proof fn withdrawn_is_no_evidence(
+  side: Verdict,
+  cutoff: Score?,
+  items: [Item],
+  at: Int,
+  rate: Share?,
+  policy: Policy,
+) {
+  require 0 <= at < items.size, items[at].review is :withdrawn
+
+  spec never_sent = items.with_item_at(at, Item { ..items[at], review: :not_asked })
+  claim identical(tally_at(side, cutoff, items, policy), tally_at(side, cutoff, never_sent, policy))
+  claim is_rate_at(rate, side, cutoff, items, policy)
+    == is_rate_at(rate, side, cutoff, never_sent, policy)
+
+  withdrawn_is_never_sent(items, at, side, policy.patience)
+  with_it = evidence_in(items, side, policy.patience)
+  without_it = evidence_in(never_sent, side, policy.patience)
+  tally_ignores_withdrawn(side, cutoff, with_it)
+  tally_ignores_withdrawn(side, cutoff, without_it)
+  rate_ignores_withdrawn(rate, side, cutoff, with_it)
+  rate_ignores_withdrawn(rate, side, cutoff, without_it)  // Other tickets may be withdrawn too.
+}
+
+spec fn tally_at(side: Verdict, cutoff: Score?, items: [Item], policy: Policy) -> Tally {
+  tally_within(side, cutoff, in_order(side, evidence_in(items, side, policy.patience)))
+}
+
 // The forecast covers all of a batch that's still in the window, whatever came before it. It goes
 // on doing so in a second retune.
 pub fn submit_batch(edit tuner: Tuner, scores: [Score], retunes_twice: Bool) -> Report {
@@ -36,7 +71,7 @@ pub fn submit_batch(edit tuner: Tuner, scores: [Score], retunes_twice: Bool) -> 
 
   spec covered = max((old tuner).policy.load_window, scores.size)
   claim succeeds
-    and plan.describes(result, tuner.items(), Policy { ..tuner.policy, load_window: covered })
+    and describes(result, tuner.items(), Policy { ..tuner.policy, load_window: covered })
 
   _ = tuner.retune()
   for at, score in scores {

@@ -12,7 +12,9 @@ import ./tuning/cutoffs
 import ./tuning/drift
 import ./tuning/history { History, Item, latest }
 import ./tuning/plan
+import ./tuning/plan_rules
 import ./tuning/policy as policies
+import ./tuning/report as reports
 
 pub type Score = cutoffs.Score
 pub type Verdict = cutoffs.Verdict
@@ -27,10 +29,10 @@ pub type PolicyError = policies.PolicyError
 pub type Chance = history.Chance
 pub type Ticket = history.Ticket
 pub type TicketError = history.TicketError
-pub type Errors = plan.Errors
-pub type Conflict = plan.Conflict
+pub type Errors = reports.Errors
+pub type Conflict = reports.Conflict
 pub type DriftCheck = drift.DriftCheck
-pub type Report = plan.Report
+pub type Report = reports.Report
 
 // What to do with an item.
 // - automatic: apply the verdict.
@@ -237,20 +239,20 @@ pub fn Tuner.withdraw(edit self, ticket: Ticket) fails TicketError {
 pub fn Tuner.retune(edit self) -> Report {
   claim identical(@cutoffs, result.cutoffs) and @review_chance == result.review_chance
   claim result.keeps_priority(@policy)
-    and plan.describes(result, @history.items.items(), @forecasting())
-  claim plan.defers_least(result, @history.items.items(), @forecasting())
-  claim plan.hands_back_enough(result, old @cutoffs, @history.items, @forecasting())
+    and plan_rules.describes(result, @history.items.items(), @forecasting())
+  claim plan_rules.defers_least(result, @history.items.items(), @forecasting())
+  claim plan_rules.hands_back_enough(result, old @cutoffs, @history.items, @forecasting())
   claim if result.conflict is some(conflict) {
-    plan.is_real(conflict, old @cutoffs, @history.items, @forecasting())
+    plan_rules.is_real(conflict, old @cutoffs, @history.items, @forecasting())
   }
 
-  claim plan.is_backed_move(old @cutoffs, @cutoffs, @history.items.items(), @policy)
+  claim plan_rules.is_backed_move(old @cutoffs, @cutoffs, @history.items.items(), @policy)
 
   // Drift is judged at the cutoffs that were in force, before anything is dropped.
-  claim plan.checks_drift(result, old @cutoffs, (old @history.items).items(), @policy)
+  claim checks_drift(result, old @cutoffs, (old @history.items).items(), @policy)
 
   // Only stale items leave the window, and the claims above are about those that are left.
-  claim plan.drops_stale(result, (old @history.items).items(), @history.items.items(), @policy)
+  claim drops_stale(result, (old @history.items).items(), @history.items.items(), @policy)
   claim result.reports_drift() or identical(@history, old @history)
   claim @history.submitted() == (old @history).submitted()
   claim @history.first_scored() == (old @history).first_scored()
@@ -271,12 +273,12 @@ pub fn Tuner.retune(edit self) -> Report {
 
   // These carry the plan's claim on a conflict over to the policy that the claims above name.
   prove if report.conflict is some(conflict) {
-    plan.is_real(conflict, @cutoffs, @history.items, policy)
+    plan_rules.is_real(conflict, @cutoffs, @history.items, policy)
   }
 
   prove identical(policy, @forecasting())
   prove if report.conflict is some(conflict) {
-    plan.is_real(conflict, @cutoffs, @history.items, @forecasting())
+    plan_rules.is_real(conflict, @cutoffs, @history.items, @forecasting())
   }
 
   @cutoffs = report.cutoffs
@@ -292,21 +294,21 @@ pub fn Tuner.set_policy(edit self, policy: Policy) -> Report fails PolicyError {
     identical(@cutoffs, result.cutoffs)
       and @review_chance == result.review_chance
       and result.keeps_priority(policy)
-      and plan.describes(result, @history.items.items(), @forecasting())
-      and plan.defers_least(result, @history.items.items(), @forecasting())
-      and plan.hands_back_enough(result, old @cutoffs, @history.items, @forecasting())
+      and plan_rules.describes(result, @history.items.items(), @forecasting())
+      and plan_rules.defers_least(result, @history.items.items(), @forecasting())
+      and plan_rules.hands_back_enough(result, old @cutoffs, @history.items, @forecasting())
   }
 
   claim if succeeds and result.conflict is some(conflict) {
-    plan.is_real(conflict, old @cutoffs, @history.items, @forecasting())
+    plan_rules.is_real(conflict, old @cutoffs, @history.items, @forecasting())
   }
 
   // A smaller window drops the oldest items, before any go as stale. The others, their tickets and
   // the draws are kept.
   spec in_window = latest((old @history.items).items(), policy.window)
   claim if succeeds {
-    plan.checks_drift(result, old @cutoffs, in_window, policy)
-      and plan.drops_stale(result, in_window, @history.items.items(), policy)
+    checks_drift(result, old @cutoffs, in_window, policy)
+      and drops_stale(result, in_window, @history.items.items(), policy)
       and @history.submitted() == (old @history).submitted()
       and @history.first_scored() == (old @history).first_scored()
       and identical(@rng, old @rng)
@@ -314,7 +316,7 @@ pub fn Tuner.set_policy(edit self, policy: Policy) -> Report fails PolicyError {
   }
 
   claim if succeeds {
-    plan.is_backed_move(old @cutoffs, @cutoffs, @history.items.items(), policy)
+    plan_rules.is_backed_move(old @cutoffs, @cutoffs, @history.items.items(), policy)
   }
 
   if policy.problem() is some(problem) { fail problem }
@@ -336,10 +338,30 @@ pub fn Tuner.start_over(edit self) -> Report {
   claim @cutoffs == Cutoffs.closed() and result.cutoffs == Cutoffs.closed()
   claim @review_chance == if @policy.priority is :capacity { @policy.capacity } else { 1 }
   claim result.review_chance == @review_chance and result.load == @review_chance
-  claim result.keeps_priority(@policy) and plan.describes(result, @history.items.items(), @policy)
+  claim result.keeps_priority(@policy)
+    and plan_rules.describes(result, @history.items.items(), @policy)
 
   dropped = @history.items.size
   @history.keep_latest(0)
   @cutoffs = Cutoffs.closed()
   Report { ..@retune(), dropped }
+}
+
+// The report has each region's check for drift, on these items and at these cutoffs.
+spec fn checks_drift(report: Report, in_force: Cutoffs, items: [Item], policy: Policy) -> Bool {
+  drift.is_checked(report.accept_drift, :accept, in_force, items, policy)
+    and drift.is_checked(report.reject_drift, :reject, in_force, items, policy)
+    and drift.has_grounds(report.accept_drift, :accept, in_force, items, policy)
+    and drift.has_grounds(report.reject_drift, :reject, in_force, items, policy)
+}
+
+// Items are dropped just when drift is reported. Then all the older ones go, and no recent one.
+spec fn drops_stale(report: Report, before: [Item], after: [Item], policy: Policy) -> Bool {
+  report.dropped == before.size - after.size
+    and (report.dropped > 0) == report.reports_drift()
+    and if report.reports_drift() {
+      policy.recent_window is some(recent) and identical(after, latest(before, recent))
+    } else {
+      identical(after, before)
+    }
 }
