@@ -4,7 +4,7 @@
 import ./tuner { Policy, Report, Score, Share, Ticket, TicketError, Tuner, Verdict }
 import ./tuning/candidates { in_order, tally_ignores_withdrawn, tally_within }
 import ./tuning/evidence { evidence_in, rate_ignores_withdrawn, withdrawn_is_never_sent }
-import ./tuning/history { Item }
+import ./tuning/history { Item, latest }
 import ./tuning/plan_rules { describes, is_rate_at }
 import ./tuning/tally { Tally }
 
@@ -70,8 +70,7 @@ pub fn submit_batch(edit tuner: Tuner, scores: [Score], retunes_twice: Bool) -> 
   require scores.size > 0
 
   spec covered = max((old tuner).policy.load_window, scores.size)
-  claim succeeds
-    and describes(result, tuner.items(), Policy { ..tuner.policy, load_window: covered })
+  claim succeeds and describes(result, tuner.items(), latest(tuner.items(), covered), tuner.policy)
 
   _ = tuner.retune()
   for at, score in scores {

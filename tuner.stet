@@ -12,7 +12,7 @@ import ./tuning/cutoffs
 import ./tuning/drift
 import ./tuning/history { History, Item, latest }
 import ./tuning/plan
-import ./tuning/plan_rules
+import ./tuning/plan_rules { describes, is_sound_plan }
 import ./tuning/policy as policies
 import ./tuning/report as reports
 
@@ -70,15 +70,6 @@ pub Tuner is Bytes
 internal spec fn Tuner.items(self) -> [Item] { @history.items.items() }
 
 internal spec fn Tuner.latest_batch(self) -> Batch { @batch }
-
-// The policy that a report's loads follow. Its `load_window` covers the latest batch.
-spec fn Tuner.forecasting(self) -> Policy {
-  if @batch.size > @policy.load_window {
-    Policy { ..@policy, load_window: @batch.size }
-  } else {
-    @policy
-  }
-}
 
 // Both automatic regions start closed. The seed determines which items are audited.
 pub fn Tuner.new(policy: Policy, seed: i128) -> Tuner fails PolicyError {
@@ -237,27 +228,9 @@ pub fn Tuner.withdraw(edit self, ticket: Ticket) fails TicketError {
 // Resets both cutoffs from the verdicts in the window. If a region has drifted, the older items are
 // dropped first.
 pub fn Tuner.retune(edit self) -> Report {
-  claim identical(@cutoffs, result.cutoffs) and @review_chance == result.review_chance
-  claim result.keeps_priority(@policy)
-    and plan_rules.describes(result, @history.items.items(), @forecasting())
-  claim plan_rules.defers_least(result, @history.items.items(), @forecasting())
-  claim plan_rules.hands_back_enough(result, old @cutoffs, @history.items, @forecasting())
-  claim if result.conflict is some(conflict) {
-    plan_rules.is_real(conflict, old @cutoffs, @history.items, @forecasting())
-  }
-
-  claim plan_rules.is_backed_move(old @cutoffs, @cutoffs, @history.items.items(), @policy)
-
-  // Drift is judged at the cutoffs that were in force, before anything is dropped.
-  claim checks_drift(result, old @cutoffs, (old @history.items).items(), @policy)
-
-  // Only stale items leave the window, and the claims above are about those that are left.
-  claim drops_stale(result, (old @history.items).items(), @history.items.items(), @policy)
+  claim is_retune(result, old self, self, (old self).items())
+  claim @policy == old @policy
   claim result.reports_drift() or identical(@history, old @history)
-  claim @history.submitted() == (old @history).submitted()
-  claim @history.first_scored() == (old @history).first_scored()
-  claim @policy == old @policy and identical(@rng, old @rng)
-  claim @batch == Batch { ..old @batch, is_open: false }
 
   accept_drift = drift.check(:accept, @cutoffs, @history.items, @policy)
   reject_drift = drift.check(:reject, @cutoffs, @history.items, @policy)
@@ -266,21 +239,11 @@ pub fn Tuner.retune(edit self) -> Report {
     @history.keep_latest(@policy.recent_window else panic("only a recent window shows drift"))
   }
 
-  // A batch may be sorted by score, so its last items alone are no guide to the next one's load.
   @batch.is_open = false
-  policy = Policy { ..@policy, load_window: max(@policy.load_window, @batch.size) }
-  report = plan.plan(@history.items, @cutoffs, policy)
 
-  // These carry the plan's claim on a conflict over to the policy that the claims above name.
-  prove if report.conflict is some(conflict) {
-    plan_rules.is_real(conflict, @cutoffs, @history.items, policy)
-  }
-
-  prove identical(policy, @forecasting())
-  prove if report.conflict is some(conflict) {
-    plan_rules.is_real(conflict, @cutoffs, @history.items, @forecasting())
-  }
-
+  // A batch may be sorted by score, so its last items alone are no guide to the next one's load.
+  forecast_size = max(@policy.load_window, @batch.size)
+  report = plan.plan(@history.items, @cutoffs, forecast_size, @policy)
   @cutoffs = report.cutoffs
   @review_chance = report.review_chance
   Report { ..report, accept_drift, reject_drift, dropped: size_before - @history.items.size }
@@ -290,33 +253,10 @@ pub fn Tuner.retune(edit self) -> Report {
 pub fn Tuner.set_policy(edit self, policy: Policy) -> Report fails PolicyError {
   claim fails == (policy.problem() is not none)
   claim if fails { identical(self, old self) } else { @policy == policy }
-  claim if succeeds {
-    identical(@cutoffs, result.cutoffs)
-      and @review_chance == result.review_chance
-      and result.keeps_priority(policy)
-      and plan_rules.describes(result, @history.items.items(), @forecasting())
-      and plan_rules.defers_least(result, @history.items.items(), @forecasting())
-      and plan_rules.hands_back_enough(result, old @cutoffs, @history.items, @forecasting())
-  }
 
-  claim if succeeds and result.conflict is some(conflict) {
-    plan_rules.is_real(conflict, old @cutoffs, @history.items, @forecasting())
-  }
-
-  // A smaller window drops the oldest items, before any go as stale. The others, their tickets and
-  // the draws are kept.
-  spec in_window = latest((old @history.items).items(), policy.window)
+  // A smaller window drops the oldest items, before any go as stale.
   claim if succeeds {
-    checks_drift(result, old @cutoffs, in_window, policy)
-      and drops_stale(result, in_window, @history.items.items(), policy)
-      and @history.submitted() == (old @history).submitted()
-      and @history.first_scored() == (old @history).first_scored()
-      and identical(@rng, old @rng)
-      and @batch == Batch { ..old @batch, is_open: false }
-  }
-
-  claim if succeeds {
-    plan_rules.is_backed_move(old @cutoffs, @cutoffs, @history.items.items(), policy)
+    is_retune(result, old self, self, latest((old self).items(), policy.window))
   }
 
   if policy.problem() is some(problem) { fail problem }
@@ -338,13 +278,36 @@ pub fn Tuner.start_over(edit self) -> Report {
   claim @cutoffs == Cutoffs.closed() and result.cutoffs == Cutoffs.closed()
   claim @review_chance == if @policy.priority is :capacity { @policy.capacity } else { 1 }
   claim result.review_chance == @review_chance and result.load == @review_chance
-  claim result.keeps_priority(@policy)
-    and plan_rules.describes(result, @history.items.items(), @policy)
+  claim result.keeps_priority(@policy) and describes(result, [], [], @policy)
 
   dropped = @history.items.size
   @history.keep_latest(0)
   @cutoffs = Cutoffs.closed()
   Report { ..@retune(), dropped }
+}
+
+// All that's claimed of a retune, which turns one tuner into another and starts from these items.
+// It's judged by the policy that's in force afterward.
+spec fn is_retune(report: Report, before: Tuner, after: Tuner, items: [Item]) -> Bool {
+  Tuner { policy, batch, .. } = after
+
+  // Drift is judged at the cutoffs that were in force, before anything is dropped.
+  drops_only_stale = checks_drift(report, before.cutoffs, items, policy)
+    and drops_stale(report, items, after.items(), policy)
+
+  // The plan is for the items that are left. Its forecast covers all of the latest batch.
+  forecast_size = if batch.size > policy.load_window { batch.size } else { policy.load_window }
+  follows_plan = is_sound_plan(report, before.cutoffs, after.history.items, forecast_size, policy)
+    and identical(after.cutoffs, report.cutoffs)
+    and after.review_chance == report.review_chance
+
+  // The batch ends, and the tickets' numbers and the draws carry on.
+  carries_on = batch == Batch { ..before.batch, is_open: false }
+    and after.history.submitted() == before.history.submitted()
+    and after.history.first_scored() == before.history.first_scored()
+    and identical(after.rng, before.rng)
+
+  drops_only_stale and follows_plan and carries_on
 }
 
 // The report has each region's check for drift, on these items and at these cutoffs.

@@ -12,23 +12,21 @@ import ./evidence { Observation, count_missing, error_rate, observe }
 import ./history { Chance, Item }
 import ./load { Traffic, automatic_needed }
 import ./plan_rules {
-  bound_at, bound_on, cannot_narrow, defers_least, describes, hands_back_enough, is_backed_move,
-  is_least, is_on_target, is_real, load_at,
+  bound_at, bound_on, cannot_narrow, is_backed_move, is_least, is_on_target, is_sound_plan, load_at,
 }
 import ./policy { Policy, Share }
 import ./report { Conflict, Errors, Report }
 
-pub fn plan(items: Deque<Item>, current: Cutoffs, policy: Policy) -> Report {
+// The errors are measured on all of the items, and the load is forecast from the latest
+// `forecast_size` of them. That's the caller's choice, so the policy's `load_window` isn't read
+// here.
+pub fn plan(items: Deque<Item>, current: Cutoffs, forecast_size: Size, policy: Policy) -> Report {
   require policy.problem() is none
 
-  claim result.keeps_priority(policy)
-  claim describes(result, items.items(), policy)
-  claim defers_least(result, items.items(), policy)
-  claim hands_back_enough(result, current, items, policy)
-  claim if result.conflict is some(conflict) { is_real(conflict, current, items, policy) }
-  claim is_backed_move(current, result.cutoffs, items.items(), policy)
+  claim is_sound_plan(result, current, items, forecast_size, policy)
 
-  latest = latest_scores(items, policy.load_window).sorted()
+  spec forecast = history.latest(items.items(), forecast_size)
+  latest = latest_scores(items, forecast_size).sorted()
   for_accept = observe(items, :accept, policy.patience)
   for_reject = observe(items, :reject, policy.patience)
   options = Options {
@@ -44,8 +42,8 @@ pub fn plan(items: Deque<Item>, current: Cutoffs, policy: Policy) -> Report {
   needed = automatic_needed(latest.size, policy.audit_share, policy.capacity)
   on_target = best_pair(options, targets, needed)
   conflict = conflict_of(Traffic.of(latest, cutoffs_of(on_target)), policy)
-  proof load_is_exact(cutoffs_of(on_target), 1, items.items(), latest, policy)
-  proof least_load(options, on_target, targets, needed, items.items(), latest, policy)
+  proof load_is_exact(cutoffs_of(on_target), 1, forecast, latest, policy)
+  proof least_load(options, on_target, targets, needed, items.items(), forecast, latest, policy)
 
   must_cut_review = conflict is not none and policy.priority is :capacity
 
@@ -57,6 +55,7 @@ pub fn plan(items: Deque<Item>, current: Cutoffs, policy: Policy) -> Report {
   }
 
   cutoffs = cutoffs_of(pair)
+  prove is_backed_move(current, cutoffs, items.items(), policy)
   traffic = Traffic.of(latest, cutoffs)
   review_chance: Chance = if must_cut_review {
     traffic.affordable_chance(policy.audit_share, policy.capacity)
@@ -68,8 +67,8 @@ pub fn plan(items: Deque<Item>, current: Cutoffs, policy: Policy) -> Report {
   missing = count_missing(items, policy.patience)
 
   // The reported load is that of the latest items, though it's worked out from their sorted scores.
-  proof load_is_exact(cutoffs, review_chance, items.items(), latest, policy)
-  proof narrower_is_over(options, pair, cutoffs, needed, items.items(), latest, policy)
+  proof load_is_exact(cutoffs, review_chance, forecast, latest, policy)
+  proof narrower_is_over(options, pair, cutoffs, needed, forecast, latest, policy)
   Report {
     cutoffs,
     accept_errors: Errors { rate: rates.accept, bound: pair.accept.error_bound },

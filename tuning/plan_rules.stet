@@ -9,19 +9,38 @@ import ./evidence {
   Observation, evidence_in, is_error_rate, is_overdue_at, observe, tickets_between,
   verdicts_between,
 }
-import ./history { Item }
+import ./history { Item, latest }
 import ./policy { Policy, Share }
-import ./report { Conflict, Report }
+import ./report { Report }
 
-// The numbers that `keeps_priority` compares are those of these items, under this policy.
-pub spec fn describes(report: Report, items: [Item], policy: Policy) -> Bool {
+// All that's claimed of a plan that starts from the current cutoffs. The errors are measured on all
+// of the items, and the loads on the latest `forecast_size` of them.
+pub spec fn is_sound_plan(
+  report: Report,
+  current: Cutoffs,
+  items: Deque<Item>,
+  forecast_size: Int,
+  policy: Policy,
+) -> Bool {
+  forecast = latest(items.items(), forecast_size)
+  report.keeps_priority(policy)
+    and describes(report, items.items(), forecast, policy)
+    and defers_least(report, forecast, policy)
+    and hands_back_enough(report, current, items, forecast, policy)
+    and has_no_false_conflict(report, current, items, forecast, policy)
+    and is_backed_move(current, report.cutoffs, items.items(), policy)
+}
+
+// The numbers that `keeps_priority` compares are those of these items. Here and below, `forecast`
+// is the items that the load is forecast from.
+pub spec fn describes(report: Report, items: [Item], forecast: [Item], policy: Policy) -> Bool {
   Report { cutoffs, accept_errors, reject_errors, review_chance, load, overdue, .. } = report
   accept_errors.bound == bound_at(:accept, cutoffs.accept_from, items, policy)
     and reject_errors.bound == bound_at(:reject, cutoffs.reject_up_to, items, policy)
     and is_rate_at(accept_errors.rate, :accept, cutoffs.accept_from, items, policy)
     and is_rate_at(reject_errors.rate, :reject, cutoffs.reject_up_to, items, policy)
     and load.units
-      == load_at(cutoffs.reject_up_to, cutoffs.accept_from, review_chance, items, policy)
+      == load_at(cutoffs.reject_up_to, cutoffs.accept_from, review_chance, forecast, policy)
     and overdue == range_list(0, items.size).count(at => is_overdue_at(items, at, policy.patience))
     and report.withdrawn == items.count(item => item.review is :withdrawn)
 }
@@ -55,45 +74,44 @@ pub spec fn bound_on(
     .error_bound(policy.audit_share, policy.confidence)
 }
 
-// The mean chance of a ticket among the latest items, in millionths and rounded up.
+// The mean chance of a ticket among the forecast's items, in millionths and rounded up.
 pub spec fn load_at(
   reject_up_to: Score?,
   accept_from: Score?,
   review_chance: Share,
-  items: [Item],
+  forecast: [Item],
   policy: Policy,
 ) -> Int {
   opaque
 
-  recent = history.latest(items, policy.load_window)
-  if recent.size == 0 { return review_chance.units }
-  automatic = recent.count(
+  if forecast.size == 0 { return review_chance.units }
+  automatic = forecast.count(
     item => covers(:accept, accept_from, item.score) or covers(:reject, reject_up_to, item.score)
   )
-  (automatic * policy.audit_share.units + (recent.size - automatic) * review_chance.units).ceil_div(
-    recent.size
-  )
+  sent = automatic * policy.audit_share.units + (forecast.size - automatic) * review_chance.units
+  sent.ceil_div(forecast.size)
 }
 
 // Reviewers aren't left idle while items are deferred: a higher chance of review wouldn't fit.
-pub spec fn defers_least(report: Report, items: [Item], policy: Policy) -> Bool {
+spec fn defers_least(report: Report, forecast: [Item], policy: Policy) -> Bool {
   Report { cutoffs, review_chance, .. } = report
   review_chance == 1
     or load_at(
       cutoffs.reject_up_to,
       cutoffs.accept_from,
       Share.units(review_chance.units + 1),
-      items,
+      forecast,
       policy,
     ) > policy.capacity.units
 }
 
 // Nor are they left idle while a region is over its target: no narrower candidate for it would fit
 // the capacity with nothing deferred.
-pub spec fn hands_back_enough(
+spec fn hands_back_enough(
   report: Report,
   current: Cutoffs,
   items: Deque<Item>,
+  forecast: [Item],
   policy: Policy,
 ) -> Bool {
   accepts =
@@ -101,24 +119,24 @@ pub spec fn hands_back_enough(
   rejects =
     candidates_in(:reject, current.reject_up_to, items, policy).map(candidate => candidate.cutoff)
   (report.accept_errors.bound <= policy.accept_error_target
-      or cannot_narrow(:accept, accepts, report.cutoffs, items.items(), policy))
+      or cannot_narrow(:accept, accepts, report.cutoffs, forecast, policy))
     and (report.reject_errors.bound <= policy.reject_error_target
-      or cannot_narrow(:reject, rejects, report.cutoffs, items.items(), policy))
+      or cannot_narrow(:reject, rejects, report.cutoffs, forecast, policy))
 }
 
 pub spec fn cannot_narrow(
   side: Verdict,
   candidates: [Score?],
   cutoffs: Cutoffs,
-  items: [Item],
+  forecast: [Item],
   policy: Policy,
 ) -> Bool {
   opaque
 
   every candidate in candidates {
     load = match side {
-      :accept => load_at(cutoffs.reject_up_to, candidate, 1, items, policy)
-      :reject => load_at(candidate, cutoffs.accept_from, 1, items, policy)
+      :accept => load_at(cutoffs.reject_up_to, candidate, 1, forecast, policy)
+      :reject => load_at(candidate, cutoffs.accept_from, 1, forecast, policy)
     }
 
     not widens(side, candidate, cutoffs.cutoff(side)) or load > policy.capacity.units
@@ -127,19 +145,21 @@ pub spec fn cannot_narrow(
 
 // A conflict is reported only if no candidate cutoffs that are on target fit the capacity. It gives
 // the lowest load that any of them has.
-pub spec fn is_real(
-  conflict: Conflict,
+spec fn has_no_false_conflict(
+  report: Report,
   current: Cutoffs,
   items: Deque<Item>,
+  forecast: [Item],
   policy: Policy,
 ) -> Bool {
+  conflict = report.conflict else return true
   accepts =
     candidates_in(:accept, current.accept_from, items, policy).map(candidate => candidate.cutoff)
   rejects =
     candidates_in(:reject, current.reject_up_to, items, policy).map(candidate => candidate.cutoff)
   conflict.needed > conflict.available
     and conflict.available == policy.capacity
-    and is_least(conflict.needed.units, rejects, accepts, items.items(), policy)
+    and is_least(conflict.needed.units, rejects, accepts, items.items(), forecast, policy)
 }
 
 pub spec fn is_least(
@@ -147,6 +167,7 @@ pub spec fn is_least(
   rejects: [Score?],
   accepts: [Score?],
   items: [Item],
+  forecast: [Item],
   policy: Policy,
 ) -> Bool {
   opaque
@@ -154,14 +175,14 @@ pub spec fn is_least(
   is_reached = any accept in accepts {
     any reject in rejects {
       is_on_target(reject, accept, items, policy)
-        and load_at(reject, accept, 1, items, policy) == load
+        and load_at(reject, accept, 1, forecast, policy) == load
     }
   }
 
   is_reached and every accept in accepts {
     every reject in rejects {
       not is_on_target(reject, accept, items, policy)
-        or load_at(reject, accept, 1, items, policy) >= load
+        or load_at(reject, accept, 1, forecast, policy) >= load
     }
   }
 }

@@ -2,31 +2,30 @@
 
 part of plan
 
-spec fn are_latest(scores: [Score], items: [Item], policy: Policy) -> Bool {
-  is_permutation(scores, history.latest(items, policy.load_window).map(item => item.score))
+spec fn are_scores_of(scores: [Score], forecast: [Item]) -> Bool {
+  is_permutation(scores, forecast.map(item => item.score))
 }
 
 proof fn load_is_exact(
   cutoffs: Cutoffs,
   review_chance: Share,
-  items: [Item],
+  forecast: [Item],
   scores: List<Score>,
   policy: Policy,
 ) {
-  require are_latest(scores, items, policy)
+  require are_scores_of(scores, forecast)
 
   claim if Traffic.of(scores, cutoffs) returns traffic {
     traffic.exact_load(policy.audit_share, review_chance.units)
-      == load_at(cutoffs.reject_up_to, cutoffs.accept_from, review_chance, items, policy)
+      == load_at(cutoffs.reject_up_to, cutoffs.accept_from, review_chance, forecast, policy)
   }
 
-  recent = history.latest(items, policy.load_window)
   prove scores.count(score => cutoffs.region(score) is :review)
-    == recent.count(item => cutoffs.region(item.score) is :review)
-  prove recent.count(item => cutoffs.region(item.score) is :review) + recent.count(
+    == forecast.count(item => cutoffs.region(item.score) is :review)
+  prove forecast.count(item => cutoffs.region(item.score) is :review) + forecast.count(
     item => covers(:accept, cutoffs.accept_from, item.score)
       or covers(:reject, cutoffs.reject_up_to, item.score)
-  ) == recent.size
+  ) == forecast.size
 }
 
 spec fn is_counted(side: Verdict, option: Option, scores: [Score]) -> Bool {
@@ -50,23 +49,22 @@ spec fn sent_with(automatic: Int, total: Int, policy: Policy) -> Int {
 proof fn load_by_cover(
   accept: Option,
   reject: Option,
-  items: [Item],
+  forecast: [Item],
   scores: [Score],
   policy: Policy,
 ) {
-  require are_latest(scores, items, policy), are_apart(reject.cutoff, accept.cutoff)
+  require are_scores_of(scores, forecast), are_apart(reject.cutoff, accept.cutoff)
   require is_counted(:accept, accept, scores), is_counted(:reject, reject, scores)
 
   claim accept.covered + reject.covered <= scores.size
-  claim load_at(reject.cutoff, accept.cutoff, 1, items, policy)
+  claim load_at(reject.cutoff, accept.cutoff, 1, forecast, policy)
     == if scores.size == 0 {
       1_000_000
     } else {
       sent_with(accept.covered + reject.covered, scores.size, policy).ceil_div(scores.size)
     }
 
-  recent = history.latest(items, policy.load_window)
-  prove accept.covered + reject.covered == recent.count(
+  prove accept.covered + reject.covered == forecast.count(
     item => covers(:accept, accept.cutoff, item.score) or covers(:reject, reject.cutoff, item.score)
   )
 }
@@ -91,10 +89,11 @@ proof fn least_load(
   targets: Limits,
   needed: Int,
   items: [Item],
+  forecast: [Item],
   scores: [Score],
   policy: Policy,
 ) {
-  require are_latest(scores, items, policy), best.is_from(options)
+  require are_scores_of(scores, forecast), best.is_from(options)
   require targets.accept == policy.accept_error_target.units,
     targets.reject == policy.reject_error_target.units
   require best.accept.error_bound.units <= targets.accept,
@@ -107,20 +106,21 @@ proof fn least_load(
 
   require sent_with(needed, scores.size, policy) <= scores.size * policy.capacity.units
 
-  spec load = load_at(best.reject.cutoff, best.accept.cutoff, 1, items, policy)
+  spec load = load_at(best.reject.cutoff, best.accept.cutoff, 1, forecast, policy)
   claim if load > policy.capacity.units and has_true_bounds(options, items, policy) {
     is_least(
       load,
       options.reject.map(option => option.cutoff),
       options.accept.map(option => option.cutoff),
       items,
+      forecast,
       policy,
     )
   }
 
   if load <= policy.capacity.units or not has_true_bounds(options, items, policy) { return }
   covered = best.accept.covered + best.reject.covered
-  load_by_cover(best.accept, best.reject, items, scores, policy)
+  load_by_cover(best.accept, best.reject, forecast, scores, policy)
 
   // Covering the needed items would have fitted the capacity.
   if scores.size > 0 {
@@ -132,11 +132,11 @@ proof fn least_load(
   prove every accept in options.accept {
     every reject in options.reject {
       if is_on_target(reject.cutoff, accept.cutoff, items, policy) {
-        load_at(reject.cutoff, accept.cutoff, 1, items, policy) >= load
+        load_at(reject.cutoff, accept.cutoff, 1, forecast, policy) >= load
       }
     }
   } by {
-    load_by_cover(accept, reject, items, scores, policy)
+    load_by_cover(accept, reject, forecast, scores, policy)
     if scores.size > 0 {
       load_falls_with_cover(accept.covered + reject.covered, covered, scores.size, policy)
     }
@@ -152,17 +152,17 @@ proof fn short_pair_is_over(
   accept: Option,
   reject: Option,
   needed: Int,
-  items: [Item],
+  forecast: [Item],
   scores: [Score],
   policy: Policy,
 ) {
-  require are_latest(scores, items, policy), are_apart(reject.cutoff, accept.cutoff)
+  require are_scores_of(scores, forecast), are_apart(reject.cutoff, accept.cutoff)
   require is_counted(:accept, accept, scores), is_counted(:reject, reject, scores)
   require is_fewest(needed, scores.size, policy), accept.covered + reject.covered < needed
 
-  claim load_at(reject.cutoff, accept.cutoff, 1, items, policy) > policy.capacity.units
+  claim load_at(reject.cutoff, accept.cutoff, 1, forecast, policy) > policy.capacity.units
 
-  load_by_cover(accept, reject, items, scores, policy)
+  load_by_cover(accept, reject, forecast, scores, policy)
 }
 
 // No fewer automatic decisions than this would fit the capacity.
@@ -177,11 +177,11 @@ proof fn narrower_is_over(
   pair: Pair,
   cutoffs: Cutoffs,
   needed: Int,
-  items: [Item],
+  forecast: [Item],
   scores: [Score],
   policy: Policy,
 ) {
-  require are_latest(scores, items, policy), pair.is_from(options)
+  require are_scores_of(scores, forecast), pair.is_from(options)
   require identical(cutoffs.accept_from, pair.accept.cutoff),
     identical(cutoffs.reject_up_to, pair.reject.cutoff)
   require every option in options.accept { is_counted(:accept, option, scores) }
@@ -189,28 +189,28 @@ proof fn narrower_is_over(
   require is_fewest(needed, scores.size, policy)
 
   claim if is_narrowest(:accept, options.accept, pair.accept, needed - pair.reject.covered) {
-    cannot_narrow(:accept, options.accept.map(option => option.cutoff), cutoffs, items, policy)
+    cannot_narrow(:accept, options.accept.map(option => option.cutoff), cutoffs, forecast, policy)
   }
 
   claim if is_narrowest(:reject, options.reject, pair.reject, needed - pair.accept.covered) {
-    cannot_narrow(:reject, options.reject.map(option => option.cutoff), cutoffs, items, policy)
+    cannot_narrow(:reject, options.reject.map(option => option.cutoff), cutoffs, forecast, policy)
   }
 
   prove every accept in options.accept {
     if widens(:accept, accept.cutoff, pair.accept.cutoff)
         and accept.covered + pair.reject.covered < needed {
-      load_at(pair.reject.cutoff, accept.cutoff, 1, items, policy) > policy.capacity.units
+      load_at(pair.reject.cutoff, accept.cutoff, 1, forecast, policy) > policy.capacity.units
     }
   } by {
-    short_pair_is_over(accept, pair.reject, needed, items, scores, policy)
+    short_pair_is_over(accept, pair.reject, needed, forecast, scores, policy)
   }
 
   prove every reject in options.reject {
     if widens(:reject, reject.cutoff, pair.reject.cutoff)
         and pair.accept.covered + reject.covered < needed {
-      load_at(reject.cutoff, pair.accept.cutoff, 1, items, policy) > policy.capacity.units
+      load_at(reject.cutoff, pair.accept.cutoff, 1, forecast, policy) > policy.capacity.units
     }
   } by {
-    short_pair_is_over(pair.accept, reject, needed, items, scores, policy)
+    short_pair_is_over(pair.accept, reject, needed, forecast, scores, policy)
   }
 }
