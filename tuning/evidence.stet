@@ -5,10 +5,10 @@ import ./history { Chance, Item, Review }
 import ./policy { Share }
 import ./weights { Ratio, exact_weight, is_share }
 
-// What one item says of an automatic decision. Only one that's `right` or `wrong` counts toward an
-// error rate. One that's `pending` or `withdrawn` is still a ticket that a widening has to answer
-// for.
-pub type Finding = right | wrong | pending | withdrawn | unseen
+// What one ticket says of an automatic decision. Only one that's `right` or `wrong` counts toward
+// an error rate. One that's `pending` or `withdrawn` is still a ticket that a widening has to
+// answer for.
+pub type Finding = right | wrong | pending | withdrawn
 
 pub data Observation { score: Score, chance: Chance, finding: Finding }
 
@@ -18,67 +18,13 @@ pub data Missing { overdue: Size, withdrawn: Size }
 // Returns what each item that was sent to a reviewer says of giving it this side's verdict.
 pub fn observe(items: Deque<Item>, side: Verdict, patience: Size) -> List<Observation> {
   claim identical(result, evidence_in(items.items(), side, patience))
+  claim is_true_to(result, side, items.items())
 
-  // No range of scores is credited with more right decisions than reviewers have confirmed there.
-  claim every from: Score? {
-    every to: Score? {
-      right_between(side, from, to, result) <= verdicts_between(side, from, to, items.items())
-    }
-  }
-
-  // Nor is any of its tickets left out.
-  claim every from: Score? {
-    every to: Score? {
-      observed_between(side, from, to, result) == tickets_between(side, from, to, items.items())
-    }
-  }
-
-  first_in_time = first_still_in_time(items, patience)
-
-  // Reviewers may be slowest on the items that are wrong, so the verdicts that come back first are
-  // no fair sample. One that agrees is held until every earlier ticket is answered, overdue or
-  // withdrawn.
-  var is_held = false
-  var observations = List<Observation>()
-  for at, item in items {
-    invariant is_held == any earlier in first_in_time..at { items[earlier].review is :waiting }
-    invariant identical(
-      observations,
-      range_list(0, at)
-        .map(i => observation_at(items.items(), i, side, patience))
-        .filter(seen => seen.finding is not :unseen),
-    )
-    invariant every from: Score? {
-      every to: Score? {
-        right_between(side, from, to, observations)
-          <= verdicts_between(side, from, to, items.items()[..at])
-      }
-    }
-
-    invariant every from: Score? {
-      every to: Score? {
-        observed_between(side, from, to, observations)
-          == tickets_between(side, from, to, items.items()[..at])
-      }
-    }
-
-    if item.review is :waiting and at >= first_in_time { is_held = true }
-    finding = finding_of(item.review, side, is_overdue: at < first_in_time, is_held)
-    prove identical(observation_at(items.items(), at, side, patience), Observation {
-      score: item.score,
-      chance: item.chance,
-      finding,
-    })
-
-    if finding is not :unseen {
-      observations.push(Observation { score: item.score, chance: item.chance, finding })
-    }
-  }
-
-  observations
+  observe_oldest(items, items.size, side, patience)
 }
 
-// The same for just the oldest items. The later ones still count toward making a ticket overdue.
+// Observes just the oldest `count` items. It takes the whole window, since the later items still
+// count toward making a ticket overdue.
 pub fn observe_oldest(
   items: Deque<Item>,
   count: Size,
@@ -88,17 +34,28 @@ pub fn observe_oldest(
   require count <= items.size
 
   claim identical(result, oldest_evidence_in(items.items(), count, side, patience))
+  claim is_true_to(result, side, items.items()[..count])
 
-  var tickets = 0
+  first_in_time = first_still_in_time(items, patience)
+
+  // Reviewers may be slowest on the items that are wrong, so the verdicts that come back first are
+  // no fair sample. One that agrees is held until every earlier ticket is answered, overdue or
+  // withdrawn.
+  var is_held = false
+  var observations = List<Observation>()
   for at in 0..count {
-    invariant tickets == oldest_evidence_in(items.items(), at, side, patience).size
+    invariant is_held == any earlier in first_in_time..at { items[earlier].review is :waiting }
+    invariant identical(observations, oldest_evidence_in(items.items(), at, side, patience))
+    invariant is_true_to(observations, side, items.items()[..at])
 
-    tickets += Int(items[at].review is not :not_asked)
+    item = items[at]
+    if item.review is :waiting and at >= first_in_time { is_held = true }
+    finding = finding_of(item.review, side, is_overdue: at < first_in_time, is_held) else continue
+    seen = Observation { score: item.score, chance: item.chance, finding }
+    prove identical(observation_at(items.items(), at, side, patience), seen)
+    observations.push(seen)
   }
 
-  prove range_list(0, items.size) == range_list(0, count) + range_list(count, items.size)
-  var observations = observe(items, side, patience)
-  observations.truncate(tickets)
   observations
 }
 
@@ -120,7 +77,8 @@ pub fn error_rate(side: Verdict, cutoff: Score?, observations: [Observation]) ->
   ratio.share()
 }
 
-// Both are counted in one pass, since a second would slow a retune by as much as a quarter.
+// Counts the overdue tickets and the withdrawn ones in one pass, since a second pass would slow a
+// retune by as much as a quarter.
 pub fn count_missing(items: Deque<Item>, patience: Size) -> Missing {
   claim result.overdue
     == range_list(0, items.size).count(at => is_overdue_at(items.items(), at, patience))
@@ -147,13 +105,14 @@ pub fn count_missing(items: Deque<Item>, patience: Size) -> Missing {
 // Returns the position of the oldest item that has fewer than `patience` items after it.
 fn first_still_in_time(items: Deque<Item>, patience: Size) -> Size { max(items.size - patience, 0) }
 
-fn finding_of(review: Review, side: Verdict, is_overdue: Bool, is_held: Bool) -> Finding {
+// Returns none for an item that was never sent to a reviewer.
+fn finding_of(review: Review, side: Verdict, is_overdue: Bool, is_held: Bool) -> Finding? {
   // Only a reviewer can show that a decision was right, and bad news is never held back.
-  claim if result is :right { review == :answered(side) }
-  claim if review is :answered(verdict) and verdict != side { result is :wrong }
+  claim if result == :right { review == :answered(side) }
+  claim if review is :answered(verdict) and verdict != side { result == :wrong }
 
   match review {
-    :not_asked => :unseen
+    :not_asked => none
     :withdrawn => :withdrawn
     :waiting => if is_overdue { :wrong } else { :pending }
     :answered(verdict) if verdict != side => :wrong
@@ -161,11 +120,9 @@ fn finding_of(review: Review, side: Verdict, is_overdue: Bool, is_held: Bool) ->
   }
 }
 
-// The README's rules on missing verdicts. Each item that was sent to a reviewer appears once.
+// README.md's rules on missing verdicts. Each item that was sent to a reviewer appears once.
 pub spec fn evidence_in(items: [Item], side: Verdict, patience: Int) -> [Observation] {
-  range_list(0, items.size)
-    .map(at => observation_at(items, at, side, patience))
-    .filter(seen => seen.finding is not :unseen)
+  oldest_evidence_in(items, items.size, side, patience)
 }
 
 pub spec fn oldest_evidence_in(
@@ -176,18 +133,15 @@ pub spec fn oldest_evidence_in(
 ) -> [Observation] {
   require count <= items.size
 
-  range_list(0, count)
-    .map(at => observation_at(items, at, side, patience))
-    .filter(seen => seen.finding is not :unseen)
+  range_list(0, count).filter_map(at => observation_at(items, at, side, patience))
 }
 
-spec fn observation_at(items: [Item], at: Int, side: Verdict, patience: Int) -> Observation {
+spec fn observation_at(items: [Item], at: Int, side: Verdict, patience: Int) -> Observation? {
   require 0 <= at < items.size
 
   item = items[at]
-  finding: Finding = if item.review is :not_asked {
-    :unseen
-  } else if item.review is :withdrawn {
+  if item.review is :not_asked { return none }
+  finding: Finding = if item.review is :withdrawn {
     :withdrawn
   } else if is_overdue_at(items, at, patience)
       or (item.review is :answered(given) and given != side) {
@@ -201,6 +155,17 @@ spec fn observation_at(items: [Item], at: Int, side: Verdict, patience: Int) -> 
   }
 
   Observation { score: item.score, chance: item.chance, finding }
+}
+
+// No range of scores is credited with more right decisions than reviewers have confirmed there, and
+// none of its tickets is left out.
+spec fn is_true_to(observations: [Observation], side: Verdict, items: [Item]) -> Bool {
+  every from: Score? {
+    every to: Score? {
+      right_between(side, from, to, observations) <= verdicts_between(side, from, to, items)
+        and observed_between(side, from, to, observations) == tickets_between(side, from, to, items)
+    }
+  }
 }
 
 // A withdrawn ticket is never overdue or an error, and holds nothing back. The other tickets'
@@ -232,6 +197,7 @@ pub proof fn withdrawn_is_never_sent(items: [Item], at: Int, side: Verdict, pati
   }
 }
 
+// Leaving out the withdrawn tickets doesn't change a region's error rate.
 pub proof fn rate_ignores_withdrawn(
   rate: Share?,
   side: Verdict,
@@ -259,6 +225,7 @@ pub spec fn is_error_rate(
   is_share(rate, wrong, wrong + weight_found(:right, side, cutoff, observations))
 }
 
+// The exact weight of a region's tickets that have this finding.
 spec fn weight_found(
   finding: Finding,
   side: Verdict,
@@ -286,7 +253,7 @@ pub spec fn verdicts_between(side: Verdict, from: Score?, to: Score?, items: [It
   )
 }
 
-// How many items were sent to a reviewer, among those same scores.
+// How many items were sent to a reviewer, among the scores that moving the cutoff would add.
 pub spec fn tickets_between(side: Verdict, from: Score?, to: Score?, items: [Item]) -> Int {
   items.count(
     item => item.review is not :not_asked
@@ -295,7 +262,7 @@ pub spec fn tickets_between(side: Verdict, from: Score?, to: Score?, items: [Ite
   )
 }
 
-// How many observations there are, among those same scores.
+// How many observations there are, among the scores that moving the cutoff would add.
 pub spec fn observed_between(
   side: Verdict,
   from: Score?,
@@ -305,7 +272,7 @@ pub spec fn observed_between(
   observations.count(seen => covers(side, to, seen.score) and not covers(side, from, seen.score))
 }
 
-// How many of them were found right.
+// How many observations were found right, among the scores that moving the cutoff would add.
 pub spec fn right_between(
   side: Verdict,
   from: Score?,
@@ -319,7 +286,8 @@ pub spec fn right_between(
   )
 }
 
-// How far the errors outnumber those.
+// The number of errors minus the number of right decisions, among the scores that moving the cutoff
+// would add.
 pub spec fn error_lead_between(
   side: Verdict,
   from: Score?,
@@ -333,7 +301,8 @@ pub spec fn error_lead_between(
   ) - right_between(side, from, to, observations)
 }
 
-// How far the weight of the tickets that weren't found right exceeds that of those that were.
+// The weight of the tickets that weren't found right minus the weight of those that were, among the
+// scores that moving the cutoff would add.
 pub spec fn weighted_shortfall_between(
   side: Verdict,
   from: Score?,
@@ -347,6 +316,7 @@ pub spec fn weighted_shortfall_between(
   })
 }
 
+// A ticket's exact weight, which is negative if it was found right.
 pub spec fn weight_against(seen: Observation) -> Int {
   if seen.finding is :right { -exact_weight(seen.chance) } else { exact_weight(seen.chance) }
 }

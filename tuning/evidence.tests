@@ -44,5 +44,5 @@ test "in a rate, an audit stands for all the items that it was drawn from" {
 }
 
 test "without verdicts, there's no rate" {
-  expect rate_of([(1000, each(Finding.pending, :withdrawn, :unseen), 1)]) is none
+  expect rate_of([(1000, each(Finding.pending, :withdrawn), 1)]) is none
 }

@@ -17,7 +17,7 @@ pub fn Tally.add(edit self, observation: Observation) {
   match observation.finding {
     :right => @right_weight += weight
     :wrong => @wrong_weight += weight
-    :pending | :withdrawn | :unseen => return
+    :pending | :withdrawn => return
   }
 
   @heaviest = max(@heaviest, weight)
@@ -30,7 +30,7 @@ pub spec fn tallied(observations: [Observation]) -> Tally {
 }
 
 spec fn Tally.counting(self, seen: Observation) -> Tally {
-  if seen.finding is :pending | :withdrawn | :unseen { return self }
+  if seen.finding is :pending | :withdrawn { return self }
   weight = 1_000_000.0 / F64(seen.chance.units)
   Tally {
     right_weight: if seen.finding is :right { @right_weight + weight } else { @right_weight },
@@ -43,7 +43,7 @@ spec fn Tally.counting(self, seen: Observation) -> Tally {
 pub proof fn heaviest_is_remembered(observations: [Observation]) {
   claim tallied(observations).heaviest >= 0.0
   claim every seen in observations {
-    seen.finding is :pending | :withdrawn | :unseen
+    seen.finding is :pending | :withdrawn
       or tallied(observations).heaviest >= 1_000_000.0 / F64(seen.chance.units)
   }
 }

@@ -19,7 +19,7 @@ test "an audit stands for all the items that it was drawn from" {
 
 test "without verdicts, everything may be wrong" {
   var tally = Tally {}
-  tally.add_many(1000, each(Finding.pending, :withdrawn, :unseen), 1)
+  tally.add_many(1000, each(Finding.pending, :withdrawn), 1)
   expect tally == Tally {} and tally.error_bound(1, :p95) == 1
 }
 

@@ -81,6 +81,7 @@ spec fn gathered(all: [Observation], places: [Int]) -> [Observation] {
   places.map(place => at_place(all, place))
 }
 
+// A spec function needs a value for every input. No proof depends on the one for a bad place.
 spec fn at_place(all: [Observation], place: Int) -> Observation {
-  all.get(place) else Observation { score: 0.0, chance: 1, finding: :unseen }
+  all.get(place) else Observation { score: 0.0, chance: 1, finding: :pending }
 }
