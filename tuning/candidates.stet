@@ -2,6 +2,7 @@
 
 part proofs/candidates, proofs/sorting
 
+import ./backing { EnoughVerdicts, HalfByNumber, HalfByWeight, NoBadRange, is_backed_step }
 import ./cutoffs { Score, Verdict, covers, widens }
 import ./evidence {
   Observation, error_lead_between, not_withdrawn, observed_between, right_between, weight_against,
@@ -9,13 +10,9 @@ import ./evidence {
 }
 import ./policy { Count }
 import ./tally { Tally, tallied }
-import ./weights { Balance }
 
 // The tally is of all the observations that the region would hold.
 pub data Candidate { cutoff: Score?, tally: Tally }
-
-// A range of scores is bad if its errors outnumber its agreeing verdicts by this many.
-const bad_range_lead = 30
 
 // Returns the candidates from narrowest to widest. The first is always the closed region.
 pub fn candidates_for(
@@ -44,7 +41,7 @@ pub fn candidates_for(
   var candidates: List<Candidate> = [Candidate { cutoff: none, tally: Tally {} }], tally = Tally {}
 
   // A region may stay as it is, or narrow to any score that has a ticket which isn't withdrawn.
-  var has_ticket = false
+  var has_unwithdrawn_ticket = false
   for at in 0..edge {
     invariant identical(tally, tallied(ordered[..at]))
     invariant every candidate in candidates { not widens(side, current, candidate.cutoff) }
@@ -58,14 +55,14 @@ pub fn candidates_for(
 
     seen = ordered[at]
     tally.add(seen)
-    if seen.finding is not :withdrawn { has_ticket = true }
+    if seen.finding is not :withdrawn { has_unwithdrawn_ticket = true }
     if not ends_tie(ordered, at) { continue }
-    if has_ticket and seen.score != current {
+    if has_unwithdrawn_ticket and seen.score != current {
       proof tally_of_first(side, seen.score, ordered, at + 1)
       candidates.push(Candidate { cutoff: seen.score, tally })
     }
 
-    has_ticket = false
+    has_unwithdrawn_ticket = false
   }
 
   proof tally_of_first(side, current, ordered, edge)
@@ -80,11 +77,8 @@ pub fn candidates_for(
   candidates + steps
 }
 
-// A region widens in steps. Each needs enough agreeing verdicts among its own scores, so that a
-// long record further in can't carry the region into scores that nobody has looked at. For the same
-// reason, they have to be at least half of the tickets, by number and by weight, counting from any
-// of its scores to its end. The steps stop short of the first bad range, however many verdicts
-// agree beyond it.
+// A region widens in steps, and each ends at the first score that meets all four of the rules in
+// backing.stet.
 //
 // The region holds the observations before `edge` now, and `inside` is their tally.
 fn widenings(
@@ -118,32 +112,18 @@ fn widenings(
 
   claim are_nested(side, result) and every step in result { widens(side, current, step.cutoff) }
 
-  var steps = List<Candidate>(), tally = inside, agreeing = 0
+  var steps = List<Candidate>(), tally = inside
+  var verdicts = EnoughVerdicts {}, by_number = HalfByNumber {}, by_weight = HalfByWeight.new()
+  var ranges = NoBadRange {}
 
-  // How many more agreeing verdicts it would take to match the other tickets, and how much more
-  // weight. A surplus isn't carried past its own score, so it can't make up for tickets further
-  // out.
-  var shortfall = 0, weighted_shortfall = Balance.new()
-
-  // The most that errors outnumber agreeing verdicts, in a range that ends at the latest score.
-  var error_lead = 0
+  // This is where the next step begins.
   spec var start = edge
   for at in edge..ordered.size {
     invariant edge <= start <= at and holds_first(side, reached(current, steps), ordered, start)
-    invariant agreeing == ordered[start..at].count(passed => passed.finding is :right)
-    invariant every from in edge..=at {
-      not starts_tie(ordered, from) or shortfall_in(ordered[from..at]) <= shortfall
-    }
-
-    invariant every from in edge..=at {
-      not starts_tie(ordered, from)
-        or weighted_shortfall_in(ordered[from..at]) <= weighted_shortfall.total()
-    }
-
-    invariant every from in edge..=at {
-      not starts_tie(ordered, from) or error_lead_in(ordered[from..at]) <= error_lead
-    }
-
+    invariant verdicts.agreeing == ordered[start..at].count(passed => passed.finding is :right)
+    invariant bounds_shortfalls(by_number.shortfall, ordered, edge, at)
+    invariant bounds_weighted_shortfalls(by_weight.shortfall.total(), ordered, edge, at)
+    invariant bounds_error_leads(ranges.error_lead, ordered, edge, at)
     invariant has_no_bad_range(ordered, edge, at)
     invariant every step in steps {
       at == ordered.size or not widens(side, ordered[at].score, step.cutoff)
@@ -153,18 +133,17 @@ fn widenings(
 
     seen = ordered[at]
     tally.add(seen)
-    if seen.finding is :right { agreeing += 1 }
-    against = if seen.finding is :right { -1 } else { 1 }
-    shortfall += against
-    weighted_shortfall.add(seen.chance, against)
-    error_lead += Int(seen.finding is :wrong) - Int(seen.finding is :right)
+    verdicts.add(seen)
+    ranges.add(seen)
+    by_number.add(seen)
+    by_weight.add(seen)
     if not ends_tie(ordered, at) { continue }
-    if error_lead >= bad_range_lead { break }
-    error_lead = max(error_lead, 0)
-    shortfall = max(shortfall, 0)
-    if weighted_shortfall.is_positive() { continue }
-    weighted_shortfall.clear()
-    if shortfall == 0 and agreeing >= min_verdicts {
+    if not ranges.end_score() { break }
+
+    // Each of these has to see the end of every score, whatever the other says of it.
+    is_half_by_number = by_number.end_score()
+    is_half_by_weight = by_weight.end_score()
+    if is_half_by_number and is_half_by_weight and verdicts.take_step(min_verdicts) {
       proof tally_of_first(side, seen.score, ordered, at + 1)
       proof step_is_backed(side, current, seen.score, ordered, edge, at + 1, min_verdicts)
       proof step_is_backed(
@@ -178,7 +157,6 @@ fn widenings(
       )
       spec start = at + 1
       steps.push(Candidate { cutoff: seen.score, tally })
-      agreeing = 0
     }
   }
 
@@ -222,55 +200,6 @@ pub proof fn tally_ignores_withdrawn(side: Verdict, cutoff: Score?, observations
 
   sorting_ignores_withdrawn(side, observations)
   withdrawn_add_nothing(side, cutoff, in_order(side, observations))
-}
-
-// The scores that a step adds have enough agreeing verdicts. From any of them to its end, those are
-// at least half of the tickets, by number and by weight. It crosses no bad range on the way.
-pub spec fn is_backed_step(
-  side: Verdict,
-  from: Score?,
-  to: Score?,
-  observations: [Observation],
-  min_verdicts: Int,
-) -> Bool {
-  opaque
-
-  right_between(side, from, to, observations) >= min_verdicts
-    and crosses_no_bad_range(side, from, to, observations)
-    and is_half_right_by_weight(side, from, to, observations)
-    and every inner: Score? {
-      widens(side, inner, from)
-        or 2 * right_between(side, inner, to, observations)
-          >= observed_between(side, inner, to, observations)
-    }
-}
-
-// From any added score out to the new cutoff, agreeing verdicts have at least half of the weight.
-pub spec fn is_half_right_by_weight(
-  side: Verdict,
-  from: Score?,
-  to: Score?,
-  observations: [Observation],
-) -> Bool {
-  every inner: Score? {
-    widens(side, inner, from) or weighted_shortfall_between(side, inner, to, observations) <= 0
-  }
-}
-
-// In no range of the added scores do the errors outnumber the agreeing verdicts by 30 or more.
-pub spec fn crosses_no_bad_range(
-  side: Verdict,
-  from: Score?,
-  to: Score?,
-  observations: [Observation],
-) -> Bool {
-  every inner: Score? {
-    every outer: Score? {
-      widens(side, inner, from)
-        or widens(side, to, outer)
-        or error_lead_between(side, inner, outer, observations) < 30
-    }
-  }
 }
 
 pub spec fn are_nested(side: Verdict, candidates: [Candidate]) -> Bool {

@@ -2,7 +2,8 @@
 
 part proofs/plan
 
-import ./candidates { candidates_for, in_order, is_backed_step, tally_within }
+import ./backing { is_backed_step }
+import ./candidates { candidates_for, in_order, tally_within }
 import ./choice {
   Limits, Option, Options, Pair, Rates, best_pair, handed_back, is_in_order, is_narrowest,
   is_no_better, starts_closed, stretched_pair,

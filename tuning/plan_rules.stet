@@ -1,9 +1,8 @@
 // The rules that `plan` is proved to keep. Only claims use these, and they stay apart from the code
 // that they check, so that one slip can't change both.
 
-import ./candidates {
-  Candidate, candidates_for, crosses_no_bad_range, in_order, is_half_right_by_weight, tally_within,
-}
+import ./backing { crosses_no_bad_range, is_half_right_by_weight }
+import ./candidates { Candidate, candidates_for, in_order, tally_within }
 import ./cutoffs { Cutoffs, Score, Verdict, are_apart, covers, widens }
 import ./evidence {
   Observation, evidence_in, is_error_rate, is_overdue_at, observe, tickets_between,

@@ -72,6 +72,32 @@ spec fn error_lead_in(observations: [Observation]) -> Int {
     - observations.count(seen => seen.finding is :right)
 }
 
+// No range of whole scores from `start` on that runs up to `end` has a larger shortfall.
+spec fn bounds_shortfalls(bound: Int, ordered: [Observation], start: Int, end: Int) -> Bool {
+  0 <= start <= end <= ordered.size and every from in start..=end {
+    not starts_tie(ordered, from) or shortfall_in(ordered[from..end]) <= bound
+  }
+}
+
+// No range of whole scores from `start` on that runs up to `end` has a larger weighted shortfall.
+spec fn bounds_weighted_shortfalls(
+  bound: Int,
+  ordered: [Observation],
+  start: Int,
+  end: Int,
+) -> Bool {
+  0 <= start <= end <= ordered.size and every from in start..=end {
+    not starts_tie(ordered, from) or weighted_shortfall_in(ordered[from..end]) <= bound
+  }
+}
+
+// No range of whole scores from `start` on that runs up to `end` has a larger lead of errors.
+spec fn bounds_error_leads(bound: Int, ordered: [Observation], start: Int, end: Int) -> Bool {
+  0 <= start <= end <= ordered.size and every from in start..=end {
+    not starts_tie(ordered, from) or error_lead_in(ordered[from..end]) <= bound
+  }
+}
+
 spec fn has_no_bad_range(ordered: [Observation], start: Int, end: Int) -> Bool {
   0 <= start <= end <= ordered.size and every to in start..=end {
     every from in start..to {
