@@ -6,7 +6,7 @@ import ./tuning/candidates { in_order, tally_ignores_withdrawn, tally_within }
 import ./tuning/evidence { evidence_in, rate_ignores_withdrawn, withdrawn_is_never_sent }
 import ./tuning/history { Item, latest }
 import ./tuning/plan_rules { describes, is_rate_at }
-import ./tuning/tally { Tally }
+import ./tuning/tally { FloatTally }
 
 // A reviewer's verdict on one score never counts for an item with another. The tuner that's given
 // the verdict can be in any state at all, so this covers one that was loaded from an older save.
@@ -60,7 +60,7 @@ pub proof fn withdrawn_is_no_evidence(
   rate_ignores_withdrawn(rate, side, cutoff, without_it)  // Other tickets may be withdrawn too.
 }
 
-spec fn tally_at(side: Verdict, cutoff: Score?, items: [Item], policy: Policy) -> Tally {
+spec fn tally_at(side: Verdict, cutoff: Score?, items: [Item], policy: Policy) -> FloatTally {
   tally_within(side, cutoff, in_order(side, evidence_in(items, side, policy.patience)))
 }
 

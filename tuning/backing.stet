@@ -8,7 +8,7 @@ import ./evidence {
   Observation, error_lead_between, observed_between, right_between, weighted_shortfall_between,
 }
 import ./policy { Count }
-import ./weights { Balance }
+import ./weights { ExactBalance }
 
 // Each step needs enough agreeing verdicts among its own scores, so that a long record further in
 // can't carry the region into scores that nobody has looked at.
@@ -39,9 +39,9 @@ pub fn HalfByNumber.end_score(edit self) -> Bool {
 }
 
 // From any added score out to the cutoff, at least half of the tickets' weight has to agree too.
-pub data HalfByWeight { shortfall: Balance }
+pub data HalfByWeight { shortfall: ExactBalance }
 
-pub fn HalfByWeight.new() -> HalfByWeight { HalfByWeight { shortfall: Balance.new() } }
+pub fn HalfByWeight.new() -> HalfByWeight { HalfByWeight { shortfall: ExactBalance.new() } }
 
 pub fn HalfByWeight.add(edit self, seen: Observation) {
   @shortfall.add(seen.chance, count_against(seen))

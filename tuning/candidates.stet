@@ -9,10 +9,10 @@ import ./evidence {
   weighted_shortfall_between,
 }
 import ./policy { Count }
-import ./tally { Tally, tallied }
+import ./tally { FloatTally, tallied }
 
 // The tally is of all the observations that the region would hold.
-pub data Candidate { cutoff: Score?, tally: Tally }
+pub data Candidate { cutoff: Score?, tally: FloatTally }
 
 // Returns the candidates from narrowest to widest. The first is always the closed region.
 pub fn candidates_for(
@@ -38,7 +38,8 @@ pub fn candidates_for(
   ordered = outward(side, observations)
   edge = ordered.partition_point(seen => covers(side, current, seen.score))
   prove holds_first(side, current, ordered, edge)
-  var candidates: List<Candidate> = [Candidate { cutoff: none, tally: Tally {} }], tally = Tally {}
+  var candidates: List<Candidate> = [Candidate { cutoff: none, tally: FloatTally {} }]
+  var tally = FloatTally {}
 
   // A region may stay as it is, or narrow to any score that has a ticket which isn't withdrawn.
   var has_unwithdrawn_ticket = false
@@ -86,7 +87,7 @@ fn widenings(
   current: Score?,
   ordered: [Observation],
   edge: Size,
-  inside: Tally,
+  inside: FloatTally,
   min_verdicts: Count,
 ) -> List<Candidate> {
   proved require is_outward(side, ordered) and holds_first(side, current, ordered, edge)
@@ -180,7 +181,7 @@ fn ends_tie(ordered: [Observation], at: Size) -> Bool {
 }
 
 // The tally of just the observations that a region with this cutoff would hold.
-pub spec fn tally_within(side: Verdict, cutoff: Score?, observations: [Observation]) -> Tally {
+pub spec fn tally_within(side: Verdict, cutoff: Score?, observations: [Observation]) -> FloatTally {
   tallied(observations.filter(seen => covers(side, cutoff, seen.score)))
 }
 

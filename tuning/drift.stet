@@ -5,8 +5,8 @@ import ./cutoffs { Cutoffs, Score, Verdict, covers }
 import ./evidence { observe_oldest, oldest_evidence_in }
 import ./history { Chance, Item, latest }
 import ./policy { Policy, Share, whole }
-import ./tally { Tally, weight_of }
-import ./weights { Ratio, exact_weight, is_share }
+import ./tally { FloatTally }
+import ./weights { ExactRatio, exact_weight, float_weight, is_share }
 
 // What an open region's recent tickets showed, at the cutoff that it had before the retune.
 pub data DriftCheck {
@@ -29,13 +29,13 @@ pub data DriftCheck {
 data Recent {
   tickets: Size = 0,
   unanswered: Size = 0,
-  disagreed: Ratio,
-  weights: Weights = Weights {},
+  disagreed: ExactRatio,
+  weights: FloatWeights = FloatWeights {},
 }
 
-// Unlike a Tally, this has every ticket in its total, and only a reviewer's verdict is an error, so
-// that slow reviewers don't look like drift.
-data Weights { total: F64 = 0.0, disagreeing: F64 = 0.0, heaviest: F64 = 0.0 }
+// Unlike a FloatTally, this has every ticket in its total, and only a reviewer's verdict is an
+// error, so that slow reviewers don't look like drift.
+data FloatWeights { total: F64 = 0.0, disagreeing: F64 = 0.0, heaviest: F64 = 0.0 }
 
 // A false alarm loses evidence for good, so the floor doesn't follow the policy's confidence.
 const floor_quantile = 2.3264
@@ -68,7 +68,7 @@ fn recent_tickets(side: Verdict, cutoff: Score, items: Deque<Item>, older: Size)
 
   claim is_counted(result, side, cutoff, items.items()[older..])
 
-  var recent = Recent { disagreed: Ratio.new() }
+  var recent = Recent { disagreed: ExactRatio.new() }
   for at in older..items.size {
     invariant is_counted(recent, side, cutoff, items.items()[older..at])
 
@@ -90,7 +90,7 @@ fn older_tally(
   items: Deque<Item>,
   older: Size,
   patience: Size,
-) -> Tally {
+) -> FloatTally {
   require older <= items.size
 
   claim identical(
@@ -98,7 +98,7 @@ fn older_tally(
     tally_within(side, cutoff, oldest_evidence_in(items.items(), older, side, patience)),
   )
 
-  var tally = Tally {}
+  var tally = FloatTally {}
   observations = observe_oldest(items, older, side, patience)
   for at, seen in observations {
     invariant identical(tally, tally_within(side, cutoff, observations[..at]))
@@ -109,18 +109,18 @@ fn older_tally(
   tally
 }
 
-fn Weights.add(edit self, chance: Chance, is_disagreeing: Bool) {
-  weight = weight_of(chance)
+fn FloatWeights.add(edit self, chance: Chance, is_disagreeing: Bool) {
+  weight = float_weight(chance)
   @total += weight
   if is_disagreeing { @disagreeing += weight }
   @heaviest = max(@heaviest, weight)
 }
 
-// This is the lower end of the interval that `Tally.error_bound` gives the upper end of.
-fn Weights.floor(self, audit_share: Chance) -> Share {
+// This is the lower end of the interval that `FloatTally.error_bound` gives the upper end of.
+fn FloatWeights.floor(self, audit_share: Chance) -> Share {
   claim if @disagreeing == 0.0 { result == 0 }
 
-  unit = max(@heaviest, weight_of(audit_share))
+  unit = max(@heaviest, float_weight(audit_share))
   corrected = @disagreeing / unit - 0.5
   if corrected <= 0.0 { return 0 }
 
@@ -194,15 +194,15 @@ spec fn disagreeing_weight_in(side: Verdict, cutoff: Score, items: [Item]) -> In
 }
 
 // Each ticket that the region holds counts once. An unanswered one counts as an agreeing one does.
-spec fn weights_in(side: Verdict, cutoff: Score, items: [Item]) -> Weights {
+spec fn weights_in(side: Verdict, cutoff: Score, items: [Item]) -> FloatWeights {
   claim result.disagreeing == 0.0
     or any item in items { covers(side, cutoff, item.score) and disagrees(side, item) }
 
-  last = items.last() else return Weights {}
+  last = items.last() else return FloatWeights {}
   before = weights_in(side, cutoff, items[..items.size - 1])
   if last.review is :not_asked or not covers(side, cutoff, last.score) { return before }
   weight = 1_000_000.0 / F64(last.chance.units)
-  Weights {
+  FloatWeights {
     total: before.total + weight,
     disagreeing: if disagrees(side, last) {
       before.disagreeing + weight

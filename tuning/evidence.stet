@@ -3,7 +3,7 @@
 import ./cutoffs { Score, Verdict, covers }
 import ./history { Chance, Item, Review }
 import ./policy { Share }
-import ./weights { Ratio, exact_weight, is_share }
+import ./weights { ExactRatio, exact_weight, is_share }
 
 // What one ticket says of an automatic decision. Only one that's `right` or `wrong` counts toward
 // an error rate. One that's `pending` or `withdrawn` is still a ticket that a widening has to
@@ -63,7 +63,7 @@ pub fn observe_oldest(
 pub fn error_rate(side: Verdict, cutoff: Score?, observations: [Observation]) -> Share? {
   claim is_error_rate(result, side, cutoff, observations)
 
-  var ratio = Ratio.new()
+  var ratio = ExactRatio.new()
   for at, seen in observations {
     invariant ratio.wrong_weight() == weight_found(:wrong, side, cutoff, observations[..at])
     invariant ratio.total()

@@ -3,17 +3,18 @@
 import ./evidence { Observation }
 import ./history { Chance }
 import ./policy { Confidence, Share, whole }
+import ./weights { float_weight }
 
-// An item that had one chance in twenty of being seen stands for twenty items, and that's its
-// weight.
-pub data Tally { right_weight: F64 = 0.0, wrong_weight: F64 = 0.0, heaviest: F64 = 0.0 }
+// The weights of the tickets that were found right and wrong, and the largest of them. These sums
+// are rounded, and weights.stet says when that will do.
+pub data FloatTally { right_weight: F64 = 0.0, wrong_weight: F64 = 0.0, heaviest: F64 = 0.0 }
 
-pub fn Tally.add(edit self, observation: Observation) {
+pub fn FloatTally.add(edit self, observation: Observation) {
   // An item that wasn't found right is never credited as right.
   claim if observation.finding is not :right { identical(@right_weight, old @right_weight) }
   claim identical(self, (old self).counting(observation))
 
-  weight = weight_of(observation.chance)
+  weight = float_weight(observation.chance)
   match observation.finding {
     :right => @right_weight += weight
     :wrong => @wrong_weight += weight
@@ -24,15 +25,15 @@ pub fn Tally.add(edit self, observation: Observation) {
 }
 
 // The tally of some observations, each counted once. Their order only affects the rounding.
-pub spec fn tallied(observations: [Observation]) -> Tally {
-  last = observations.last() else return Tally {}
+pub spec fn tallied(observations: [Observation]) -> FloatTally {
+  last = observations.last() else return FloatTally {}
   tallied(observations[..observations.size - 1]).counting(last)
 }
 
-spec fn Tally.counting(self, seen: Observation) -> Tally {
+spec fn FloatTally.counting(self, seen: Observation) -> FloatTally {
   if seen.finding is :pending | :withdrawn { return self }
   weight = 1_000_000.0 / F64(seen.chance.units)
-  Tally {
+  FloatTally {
     right_weight: if seen.finding is :right { @right_weight + weight } else { @right_weight },
     wrong_weight: if seen.finding is :wrong { @wrong_weight + weight } else { @wrong_weight },
     heaviest: max(@heaviest, weight),
@@ -56,14 +57,14 @@ pub proof fn no_credit_without_verdicts(observations: [Observation]) {
 }
 
 // Returns a rate that the true one is unlikely to exceed. With no evidence, it's 1.
-pub fn Tally.error_bound(self, audit_share: Chance, confidence: Confidence) -> Share {
-  claim if identical(self, Tally {}) { result == 1 }
+pub fn FloatTally.error_bound(self, audit_share: Chance, confidence: Confidence) -> Share {
+  claim if identical(self, FloatTally {}) { result == 1 }
 
   // The sample is counted as if every item had been as unlikely to be seen as the least likely one.
   // Otherwise many reviews near a cutoff could hide how few audits there are beyond it. It's never
   // counted more generously than audits would be, since a region that opened on full reviews would
   // then close as soon as it had only audits to go on.
-  unit = max(@heaviest, weight_of(audit_share))
+  unit = max(@heaviest, float_weight(audit_share))
   errors = @wrong_weight / unit
   size = (@right_weight + @wrong_weight) / unit
 
@@ -74,8 +75,6 @@ pub fn Tally.error_bound(self, audit_share: Chance, confidence: Confidence) -> S
   spread = z * (corrected + z * z / 4.0).sqrt()
   share_above((corrected + z * z / 2.0 + spread) / (size + z * z))
 }
-
-pub fn weight_of(chance: Chance) -> F64 { F64(whole) / F64(chance.units) }
 
 // Rounds a bound up to a Share. One from a small sample can pass 1, which no true rate does.
 fn share_above(bound: F64) -> Share {

@@ -1,11 +1,11 @@
 import ./evidence { Finding }
 
-fn Tally.add_many(edit self, count: Int, finding: Finding, chance: Chance) {
+fn FloatTally.add_many(edit self, count: Int, finding: Finding, chance: Chance) {
   for _ in 0..count { @add(Observation { score: 0.5, chance, finding }) }
 }
 
-fn tally_of(right: Int, wrong: Int, chance: Chance) -> Tally {
-  var tally = Tally {}
+fn tally_of(right: Int, wrong: Int, chance: Chance) -> FloatTally {
+  var tally = FloatTally {}
   tally.add_many(right, :right, chance)
   tally.add_many(wrong, :wrong, chance)
   tally
@@ -18,13 +18,13 @@ test "an audit stands for all the items that it was drawn from" {
 }
 
 test "without verdicts, everything may be wrong" {
-  var tally = Tally {}
+  var tally = FloatTally {}
   tally.add_many(1000, each(Finding.pending, :withdrawn), 1)
-  expect tally == Tally {} and tally.error_bound(1, :p95) == 1
+  expect tally == FloatTally {} and tally.error_bound(1, :p95) == 1
 }
 
 test "a clean record never shows that there are no errors" {
-  tally = Tally { right_weight: 1e15, heaviest: 1.0 }
+  tally = FloatTally { right_weight: 1e15, heaviest: 1.0 }
   expect tally.error_bound(1, :p90) == 0.000001
 }
 

@@ -1,9 +1,21 @@
-// Exact arithmetic on weights. A ticket's weight is one over its chance, which is seldom a whole
-// number or a float, so a rounded sum can't tell a tie from a near miss.
+// A ticket's weight is one over the chance that its item had of being sent to a reviewer. An item
+// that had one chance in twenty stands for twenty items. Weights are added up in two ways:
+//
+// - Exactly, where a rule turns on a tie or a whole millionth. A weight is seldom a whole number or
+//   a float, so a rounded sum can't tell a tie from a near miss. `ExactBalance` says whether half
+//   of a widening's weight agrees, and `ExactRatio` gives an error rate or the share that disagreed
+//   in a check for drift.
+// - In floats, by `float_weight`, where the answer is an estimate anyway. `FloatTally`, in
+//   tally.stet, gives a region's error bound and the weight of right decisions that ranks a pair of
+//   cutoffs. `FloatWeights`, in drift.stet, gives a check's floor.
+//
+// `exact_weight` is only for the claims about the exact sums, and never runs.
 
 import big { Integer }
 import ./history { Chance }
 import ./policy { Share, whole }
+
+pub fn float_weight(chance: Chance) -> F64 { F64(whole) / F64(chance.units) }
 
 // This many tickets that had this chance. A negative count takes their weight away.
 data Term { chance: Chance, count: Int }
@@ -13,18 +25,18 @@ const estimate_scale = 1 << 62
 
 // A sum of weights whose sign is known exactly. The estimate is never off by more than the slack,
 // so the terms only have to be added up when the sum is very near to 0.
-pub type Balance { terms: List<Term>, estimate: i128, slack: Int }
+pub type ExactBalance { terms: List<Term>, estimate: i128, slack: Int }
   claim is_near(@estimate, @slack, total_of(@terms))
 
-pub spec fn Balance.total(self) -> Int { total_of(@terms) }
+pub spec fn ExactBalance.total(self) -> Int { total_of(@terms) }
 
-pub fn Balance.new() -> Balance {
+pub fn ExactBalance.new() -> ExactBalance {
   claim result.total() == 0
 
-  Balance { terms: [], estimate: 0, slack: 0 }
+  ExactBalance { terms: [], estimate: 0, slack: 0 }
 }
 
-pub fn Balance.add(edit self, chance: Chance, count: Int) {
+pub fn ExactBalance.add(edit self, chance: Chance, count: Int) {
   claim @total() == (old self).total() + count * exact_weight(chance)
 
   proof estimate_is_near(chance, count)
@@ -33,7 +45,7 @@ pub fn Balance.add(edit self, chance: Chance, count: Int) {
   @slack += count.abs()
 }
 
-pub fn Balance.clear(edit self) {
+pub fn ExactBalance.clear(edit self) {
   claim @total() == 0
 
   @terms.clear()
@@ -41,7 +53,7 @@ pub fn Balance.clear(edit self) {
   @slack = 0
 }
 
-pub fn Balance.is_positive(edit self) -> Bool {
+pub fn ExactBalance.is_positive(edit self) -> Bool {
   claim result == (@total() > 0) and @total() == (old self).total()
 
   if @estimate > @slack { return true }
@@ -52,21 +64,21 @@ pub fn Balance.is_positive(edit self) -> Bool {
   has_positive_total(@terms)
 }
 
-// Some tickets, and the part of them that were wrong.
-pub type Ratio { wrong: List<Term>, all: List<Term> }
+// The exact weight of some tickets, and of the part of them that were wrong.
+pub type ExactRatio { wrong: List<Term>, all: List<Term> }
   claim 0 <= total_of(@wrong) <= total_of(@all)
 
-pub spec fn Ratio.wrong_weight(self) -> Int { total_of(@wrong) }
+pub spec fn ExactRatio.wrong_weight(self) -> Int { total_of(@wrong) }
 
-pub spec fn Ratio.total(self) -> Int { total_of(@all) }
+pub spec fn ExactRatio.total(self) -> Int { total_of(@all) }
 
-pub fn Ratio.new() -> Ratio {
+pub fn ExactRatio.new() -> ExactRatio {
   claim result.wrong_weight() == 0 and result.total() == 0
 
-  Ratio { wrong: [], all: [] }
+  ExactRatio { wrong: [], all: [] }
 }
 
-pub fn Ratio.add(edit self, chance: Chance, is_wrong: Bool) {
+pub fn ExactRatio.add(edit self, chance: Chance, is_wrong: Bool) {
   claim @total() == (old self).total() + exact_weight(chance)
   claim @wrong_weight()
     == (old self).wrong_weight() + if is_wrong { exact_weight(chance) } else { 0 }
@@ -76,7 +88,7 @@ pub fn Ratio.add(edit self, chance: Chance, is_wrong: Bool) {
 }
 
 // Returns the wrong tickets' share of the weight, rounded up, or none if there are no tickets.
-pub fn Ratio.share(self) -> Share? {
+pub fn ExactRatio.share(self) -> Share? {
   claim is_share(result, @wrong_weight(), @total())
 
   wrong = merged(@wrong)
@@ -97,13 +109,13 @@ pub fn Ratio.share(self) -> Share? {
 fn outweighs(these: [Term], times: Int, others: [Term], others_times: Int) -> Bool {
   claim result == (total_of(these) * times > total_of(others) * others_times)
 
-  var balance = Balance.new()
+  var balance = ExactBalance.new()
   balance.add_all(these, times)
   balance.add_all(others, -others_times)
   balance.is_positive()
 }
 
-fn Balance.add_all(edit self, terms: [Term], times: Int) {
+fn ExactBalance.add_all(edit self, terms: [Term], times: Int) {
   claim @total() == (old self).total() + total_of(terms) * times
 
   for at, term in terms {
@@ -188,7 +200,8 @@ pub spec fn exact_weight(chance: Chance) -> Int {
   common_multiple() / chance.units
 }
 
-// A multiple of every chance's units.
+// A multiple of every chance's units. The factorial is never computed: a spec function isn't built
+// into the program, and the proofs only need to know that such a number exists.
 spec fn common_multiple() -> Int {
   opaque
 

@@ -1,5 +1,5 @@
-fn balance_of(rows: [(Int, Chance)]) -> Balance {
-  var balance = Balance.new()
+fn balance_of(rows: [(Int, Chance)]) -> ExactBalance {
+  var balance = ExactBalance.new()
   for (count, chance) in rows { balance.add(chance, count) }
   balance
 }
