@@ -42,7 +42,7 @@ test "with capacity first, scores that reviewers rejected are deferred, and not 
   expect report.cutoffs.accept_from == 0.9 and report.review_chance < 1 and report.load <= 0.3
 }
 
-// README.md gives this case, under "Where the proofs stop".
+// README.md gives this case, under "Widening".
 test "a step with enough verdicts can cross scores that no ticket has had" {
   (near, cutoff) = each((29, 0.1), (28, 0.9))
   var moderator = with_stray_verdict(near)
