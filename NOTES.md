@@ -16,31 +16,22 @@ None.
 10. A withdrawn ticket is never overdue, and never counts as an error. Withdrawing it never removes or changes a verdict, and never changes another item.
 
 ## Other rules that a user would notice
-- The rules on widening apply even if a region's target has room. So a conflict can be reported, or items deferred, where the targets alone would allow an automatic decision.
-- A step may cross scores that no ticket has had.
-- The lead of 30 errors that stops a widening is fixed, and doesn't follow `min_verdicts`.
-- With capacity first, errors have no ceiling, and the excess is deferred if too few scores are backed.
 - Every item in the window counts alike, however old it is.
-- A target is a share of the region's own decisions, and not of all the bad or good items.
-- An overdue ticket counts as an error for either region, so reviewers who drop 2% of their work make a 1% target unreachable, unless those tickets are withdrawn.
 - The cutoffs move only in `retune`, `set_policy` and `start_over`, and not as each verdict is recorded or ticket withdrawn.
 - Infinite scores are allowed, and 0.0 and -0.0 are the same score.
 - An automatic region has no outer end, so it also takes scores that are more extreme than any seen so far.
-- In a step of widening, an agreeing verdict that doesn't count yet is treated like an unanswered ticket.
+- In a step of widening, a held verdict is treated like an unanswered ticket.
 - If both regions could take the same scores, the cutoffs that get the most decisions right are chosen, among those that fit the capacity.
 - With capacity first, both targets are stretched by the same factor, and then each is pulled back as far as the capacity allows, acceptance first. Scores are handed back after that.
 - The order of handing back goes by error rates as a report gives them, rounded up to a millionth. A rate of none counts as 0.
-- A region doesn't hand back part of a step that it has just taken, since a cutoff partway through a step isn't a candidate until the next retune. So a second retune with no new verdicts can narrow it further.
 - A deferred item has no ticket, and the tuner doesn't keep it for later. The caller may hold it, or submit it again.
 - With no items, as at first or after starting over, the forecast assumes that everything needs review, so the first reports show a conflict unless the capacity is 1.
 - Lowering `audit_share` can close a region at once, since its evidence is counted as if it had been audited at that share.
 - A ticket doesn't name its tuner, so another tuner takes it if that has a ticket at the same place for an equal score.
-- A bare number is trusted for an item from an earlier version's save. If that version had already issued the number twice, after a crash, nothing can tell the two apart, and rule 5 isn't kept for it until the item leaves the window.
+- If an earlier version issued a bare number twice, after a crash, rule 5 isn't kept for that number until its item leaves the window.
 - A region's recent tickets are all those whose scores it holds at the check, even if they were issued for review before it held them.
 - The recent items count toward making an older ticket overdue, in the bound on the older items alone. So an older ticket counts there just as it does in a report.
-- A withdrawn ticket counts against a widening until it's answered or leaves the window. A region doesn't narrow to a score whose tickets are all withdrawn.
 - A withdrawn ticket among the older items is left out of their bound. So withdrawing overdue ones can lower it enough for the recent verdicts to show drift.
-- The share of recent tickets that disagreed is rounded as an error rate is.
 - A deferred item is part of its batch. A refused score isn't, and a refused policy doesn't end a batch.
 - A policy change checks for drift under the new policy. If its window is smaller, the items that no longer fit leave first, and aren't counted as stale.
 - The audit draws follow from the seed's low 64 bits, by a generator that isn't cryptographic.
